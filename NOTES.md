@@ -1,0 +1,22 @@
+# Notes
+
+## Open questions about the spec
+- **Should the vapor profile be redrawn where water condenses?** The spec says that vapor pressure
+  falls with vapor resistance, so it's drawn that way even above saturation. ISO 13788 goes on to
+  bend the line along the saturation curve. That doesn't change whether a wall condenses, but its
+  zones can be narrower than ours.
+- **What is the saturation pressure between two rows of the table?** We take the straight line
+  between them. Beyond the table we don't guess, and reject the wall.
+- **Do surfaces resist vapor?** We take "surface resistances" to be thermal only, as ISO 13788 does.
+
+## Rules that must always hold
+1. Wherever vapor pressure reaches saturation I'm told, even inside a layer whose faces are dry, and
+   even if it only just touches.
+2. No dry part of my wall is marked as wet.
+3. Temperature goes from the indoor value to the outdoor one, and each surface and layer takes a
+   share in proportion to its thermal resistance. For a solid, that's thickness over conductivity.
+4. Vapor pressure does the same, by each layer's vapor resistance.
+5. An air gap only ever gets the thermal resistance that I state. If I give it a conductivity, the
+   wall is rejected and I'm told why.
+6. I never get a verdict that rests on a guess. A value that's missing, misspelled or impossible, or
+   a temperature that my table doesn't cover, rejects the wall.
