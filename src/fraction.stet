@@ -1,0 +1,125 @@
+// Exact fractions. Whether vapor pressure reaches saturation can come down to a tie, so nothing is
+// rounded until it's shown.
+import big { Integer }
+
+// A number as the designer writes it.
+pub type Figure = Decimal(9)
+
+const figure_scale = 1_000_000_000
+
+// Fractions aren't reduced, so compare them with `is_at_most` or `is_below`, and not with `==`.
+pub data Fraction { numerator: Integer, denominator: Integer } where denominator.sign() > 0
+
+// A fraction in claims, with the arithmetic that's taught in school.
+pub spec data Exact { numerator: Int, denominator: Int }
+
+pub spec fn whole(n: Int) -> Exact { Exact { numerator: n, denominator: 1 } }
+
+pub spec fn exactly(figure: Figure) -> Exact {
+  Exact { numerator: figure.units, denominator: figure_scale }
+}
+
+pub spec fn Exact.plus(self, other: Exact) -> Exact {
+  Exact {
+    numerator: @numerator * other.denominator + other.numerator * @denominator,
+    denominator: @denominator * other.denominator,
+  }
+}
+
+pub spec fn Exact.minus(self, other: Exact) -> Exact {
+  Exact {
+    numerator: @numerator * other.denominator - other.numerator * @denominator,
+    denominator: @denominator * other.denominator,
+  }
+}
+
+pub spec fn Exact.times(self, other: Exact) -> Exact {
+  Exact { numerator: @numerator * other.numerator, denominator: @denominator * other.denominator }
+}
+
+pub spec fn Exact.over(self, other: Exact) -> Exact {
+  Exact { numerator: @numerator * other.denominator, denominator: @denominator * other.numerator }
+}
+
+// Both denominators have to be positive.
+pub spec fn Exact.is_at_most(self, other: Exact) -> Bool {
+  @numerator * other.denominator <= other.numerator * @denominator
+}
+
+pub spec fn Exact.equals(self, other: Exact) -> Bool {
+  @numerator * other.denominator == other.numerator * @denominator
+}
+
+pub spec fn Fraction.exact(self) -> Exact {
+  Exact { numerator: @numerator.value(), denominator: @denominator.value() }
+}
+
+pub fn Fraction.new(numerator: Int, denominator: Int = 1) -> Fraction {
+  require denominator > 0
+  claim result.exact() == Exact { numerator, denominator }
+
+  Fraction { numerator: Integer.from_int(numerator), denominator: Integer.from_int(denominator) }
+}
+
+pub fn Fraction.from_figure(figure: Figure) -> Fraction {
+  claim result.exact() == exactly(figure)
+
+  Fraction(figure.units, figure_scale)
+}
+
+pub fn Fraction.plus(self, other: Fraction) -> Fraction {
+  claim result.exact() == @exact().plus(other.exact())
+
+  Fraction {
+    numerator: @numerator.mul(other.denominator).add(other.numerator.mul(@denominator)),
+    denominator: @denominator.mul(other.denominator),
+  }
+}
+
+pub fn Fraction.minus(self, other: Fraction) -> Fraction {
+  claim result.exact() == @exact().minus(other.exact())
+
+  Fraction {
+    numerator: @numerator.mul(other.denominator).sub(other.numerator.mul(@denominator)),
+    denominator: @denominator.mul(other.denominator),
+  }
+}
+
+pub fn Fraction.times(self, other: Fraction) -> Fraction {
+  claim result.exact() == @exact().times(other.exact())
+
+  Fraction {
+    numerator: @numerator.mul(other.numerator),
+    denominator: @denominator.mul(other.denominator),
+  }
+}
+
+pub fn Fraction.over(self, divisor: Fraction) -> Fraction {
+  require divisor.numerator.sign() > 0
+  claim result.exact() == @exact().over(divisor.exact())
+
+  Fraction {
+    numerator: @numerator.mul(divisor.denominator),
+    denominator: @denominator.mul(divisor.numerator),
+  }
+}
+
+pub fn Fraction.is_at_most(self, other: Fraction) -> Bool {
+  claim result == @exact().is_at_most(other.exact())
+
+  @numerator.mul(other.denominator).compare(other.numerator.mul(@denominator)) <= 0
+}
+
+pub fn Fraction.is_below(self, other: Fraction) -> Bool { not other.is_at_most(self) }
+
+// Writes the number with this many decimal places. A number that rounds to zero has no sign.
+pub fn Fraction.to_fixed(self, places: Size, rounding: Round = :half_up) -> Text {
+  require places > 0
+
+  scaled = @numerator.mul(Integer.from_int(10).pow(places))
+  units = scaled.div_rounded(@denominator, rounding) else panic("a denominator isn't zero")
+  digits = units.magnitude.decimal().pad_start(places + 1, '0')
+  point = digits.size - places
+  sign = if units.negative { "-" } else { "" }
+  "{sign}{digits[..point]}.{digits[point..]}"
+}
