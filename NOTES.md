@@ -20,3 +20,7 @@
    wall is rejected and I'm told why.
 6. I never get a verdict that rests on a guess. A value that's missing, misspelled or impossible, or
    a temperature that my table doesn't cover, rejects the wall.
+
+## Other rules
+- The saturation table's rows may come in any order. It's rejected if it gives a temperature twice,
+  or if its pressure falls as the temperature rises.
