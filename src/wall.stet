@@ -1,0 +1,99 @@
+// What the designer says about a wall, and the resistances that follow from it.
+import ./fraction { Figure, Fraction, exactly, whole }
+import ./saturation
+
+pub type Positive = Figure where it > 0
+pub type NonNegative = Figure where it >= 0
+pub type Percent = Figure where 0 <= it <= 100
+
+// The air on one side of the wall.
+pub data Air {
+  temperature: Figure,              // °C
+  humidity: Percent,                // relative humidity
+  surface_resistance: NonNegative,  // m²K/W, between this air and the wall
+}
+
+pub type Kind = solid | gap
+
+// A gap has nowhere to keep a conductivity, so no later code can use one.
+pub type Material =
+  | solid(conductivity: Positive)  // W/(m·K)
+  | gap(resistance: Positive)      // m²K/W
+
+pub type VaporResistance =
+  | factor(mu: Positive)  // how many times more it resists than still air
+  | stated(sd: Positive)  // the meters of still air that would resist as much
+
+pub data Layer {
+  name: Text,
+  thickness: Positive,  // mm
+  material: Material,
+  vapor: VaporResistance,
+}
+
+// The layers go from indoors to outdoors.
+pub data Wall { indoor: Air, outdoor: Air, layers: List<Layer>, saturation: saturation.Table }
+  where layers.size > 0
+
+pub type MaterialError =
+  | gap_with_conductivity
+  | gap_without_resistance
+  | solid_with_resistance
+  | solid_without_conductivity
+
+// Decides what a layer is, from the thermal values that the designer gave it.
+pub fn Material.new(kind: Kind, conductivity: Positive?, resistance: Positive?) -> Material {
+  claim if kind is :gap and conductivity is not none { fails MaterialError.gap_with_conductivity }
+  claim succeeds == match kind {
+    :solid => conductivity is not none and resistance is none
+    :gap => resistance is not none and conductivity is none
+  }
+
+  claim if succeeds {
+    match result {
+      :solid(value) => kind is :solid and conductivity == value
+      :gap(value) => kind is :gap and resistance == value
+    }
+  }
+
+  match kind {
+    :solid => {
+      if resistance is not none { fail MaterialError.solid_with_resistance }
+      :solid(conductivity else fail MaterialError.solid_without_conductivity)
+    }
+    :gap => {
+      if conductivity is not none { fail MaterialError.gap_with_conductivity }
+      :gap(resistance else fail MaterialError.gap_without_resistance)
+    }
+  }
+}
+
+fn Layer.meters(self) -> Fraction { Fraction.from_figure(@thickness).over(Fraction(1000)) }
+
+// In m²K/W.
+pub fn Layer.thermal_resistance(self) -> Fraction {
+  claim result.numerator.value() > 0
+  claim result.exact() == match @material {
+    :solid(conductivity) => exactly(@thickness).over(whole(1000)).over(exactly(conductivity))
+    :gap(resistance) => exactly(resistance)
+  }
+
+  match @material {
+    :solid(conductivity) => @meters().over(Fraction.from_figure(conductivity))
+    :gap(resistance) => Fraction.from_figure(resistance)
+  }
+}
+
+// In meters of still air.
+pub fn Layer.vapor_resistance(self) -> Fraction {
+  claim result.numerator.value() > 0
+  claim result.exact() == match @vapor {
+    :factor(mu) => exactly(@thickness).over(whole(1000)).times(exactly(mu))
+    :stated(sd) => exactly(sd)
+  }
+
+  match @vapor {
+    :factor(mu) => @meters().times(Fraction.from_figure(mu))
+    :stated(sd) => Fraction.from_figure(sd)
+  }
+}
