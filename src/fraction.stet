@@ -112,6 +112,59 @@ pub fn Fraction.is_at_most(self, other: Fraction) -> Bool {
 
 pub fn Fraction.is_below(self, other: Fraction) -> Bool { not other.is_at_most(self) }
 
+pub data CommonFractions { numerators: List<Integer>, denominator: Integer }
+
+// Rewrites the fractions over one denominator. It only grows when it has to, so that many layers of
+// a few materials keep it short.
+pub fn share_denominator(fractions: [Fraction]) -> CommonFractions {
+  claim result.numerators.size == fractions.size and result.denominator.value() > 0
+  claim every i, numerator in result.numerators {
+    is_rewritten(fractions[i], numerator, result.denominator)
+  }
+
+  var numerators = List<Integer>(), denominator = Integer.from_int(1)
+  for done, fraction in fractions {
+    invariant numerators.size == done and denominator.value() > 0
+    invariant every i, numerator in numerators { is_rewritten(fractions[i], numerator, denominator) }
+
+    division = denominator.div_rem_floor(fraction.denominator) else panic("a denominator isn't zero")
+    if division.remainder.is_zero() {
+      numerators.push(fraction.numerator.mul(division.quotient))
+    } else {
+      spec before = numerators
+      numerators = scale_all(numerators, fraction.denominator)
+      prove every i in 0..done {
+        fractions[i].numerator.value() * (denominator.value() * fraction.denominator.value())
+          == numerators[i].value() * fractions[i].denominator.value()
+      } by {
+        prove is_rewritten(fractions[i], before[i], denominator)
+        multiply_both_sides(
+          fractions[i].numerator.value() * denominator.value(),
+          before[i].value() * fractions[i].denominator.value(),
+          fraction.denominator.value(),
+        )
+      }
+      numerators.push(fraction.numerator.mul(denominator))
+      denominator = denominator.mul(fraction.denominator)
+    }
+  }
+
+  CommonFractions { numerators, denominator }
+}
+
+fn scale_all(numbers: [Integer], factor: Integer) -> List<Integer> {
+  claim result.size == numbers.size
+  claim every i, scaled in result { scaled.value() == numbers[i].value() * factor.value() }
+
+  var products = List<Integer>()
+  for number in numbers { products.push(number.mul(factor)) }
+  products
+}
+
+pub spec fn is_rewritten(fraction: Fraction, numerator: Integer, denominator: Integer) -> Bool {
+  fraction.exact().equals(Exact { numerator: numerator.value(), denominator: denominator.value() })
+}
+
 // Writes the number with this many decimal places. A number that rounds to zero has no sign.
 pub fn Fraction.to_fixed(self, places: Size, rounding: Round = :half_up) -> Text {
   require places > 0

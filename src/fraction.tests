@@ -20,3 +20,8 @@ test "a fraction is rounded only when it's shown" {
 test "a figure is shown as it was written" (figure: Figure) {
   expect Fraction.from_figure(figure).to_fixed(9) == figure.text()
 }
+
+test "a shared denominator only grows when it has to" {
+  common = share_denominator([Fraction(1, 6), Fraction(2, 3), Fraction(1, 5)])
+  expect "{common.numerators} / {common.denominator}" == "[5, 20, 6] / 30"
+}

@@ -1,0 +1,167 @@
+// Temperature and vapor pressure each change at a steady rate across a layer.
+import big { Integer }
+import ./fraction { Exact, Fraction, whole }
+
+// A place in a layer is a fraction, from 0 at its inner face to 1 at its outer face. The ramp's
+// value there is (start + change * place) / scale.
+pub data Ramp { start: Integer, change: Integer, scale: Integer } where scale.sign() > 0
+
+pub spec fn Ramp.exact_at(self, place: Exact) -> Exact {
+  Exact {
+    numerator: @start.value() * place.denominator + @change.value() * place.numerator,
+    denominator: @scale.value() * place.denominator,
+  }
+}
+
+pub spec fn Ramp.inner(self) -> Exact { @exact_at(whole(0)) }
+pub spec fn Ramp.outer(self) -> Exact { @exact_at(whole(1)) }
+
+// The outer value minus the inner one.
+pub spec fn Ramp.rise(self) -> Exact {
+  Exact { numerator: @change.value(), denominator: @scale.value() }
+}
+
+pub fn Ramp.at(self, place: Fraction) -> Fraction {
+  claim result.exact() == @exact_at(place.exact())
+
+  Fraction {
+    numerator: @start.mul(place.denominator).add(@change.mul(place.numerator)),
+    denominator: @scale.mul(place.denominator),
+  }
+}
+
+// The ramps lead from one value to the other, with no jumps.
+pub spec fn connects(ramps: [Ramp], from: Exact, to: Exact) -> Bool {
+  ramps.size > 0
+    and ramps[0].inner().equals(from)
+    and ramps[ramps.size - 1].outer().equals(to)
+    and every i in 1..ramps.size { ramps[i - 1].outer() == ramps[i].inner() }
+}
+
+pub spec fn are_in_proportion(
+  a: Ramp,
+  a_resistance: Fraction,
+  b: Ramp,
+  b_resistance: Fraction,
+) -> Bool {
+  a.rise().times(b_resistance.exact()).equals(b.rise().times(a_resistance.exact()))
+}
+
+// Returns a ramp for each of the resistances, which lie one after another between `from` and `to`.
+pub fn across(from: Fraction, to: Fraction, resistances: [Fraction]) -> List<Ramp> {
+  require resistances.all(resistance => resistance.numerator.sign() >= 0)
+  require resistances.any(resistance => resistance.numerator.sign() > 0)
+  claim result.size == resistances.size and connects(result, from.exact(), to.exact())
+  claim every i in 0..result.size {
+    every j in 0..result.size {
+      are_in_proportion(result[i], resistances[i], result[j], resistances[j])
+    }
+  }
+
+  common = fraction.share_denominator(resistances)
+  prove every i, weight in common.numerators {
+    weight.value() >= 0 and (weight.value() > 0) == (resistances[i].numerator.value() > 0)
+  } by {
+    prove fraction.is_rewritten(resistances[i], weight, common.denominator)
+  }
+
+  ramps = split_by_weights(from, to, common.numerators)
+  prove every i in 0..ramps.size {
+    every j in 0..ramps.size {
+      are_in_proportion(ramps[i], resistances[i], ramps[j], resistances[j])
+    }
+  } by {
+    weights_keep_proportion(
+      ramps[i],
+      resistances[i],
+      common.numerators[i].value(),
+      ramps[j],
+      resistances[j],
+      common.numerators[j].value(),
+      to.exact().minus(from.exact()).numerator,
+      common.denominator.value(),
+    )
+  }
+
+  ramps
+}
+
+fn split_by_weights(from: Fraction, to: Fraction, weights: [Integer]) -> List<Ramp> {
+  proved require every weight in weights { weight.value() >= 0 }
+  proved require any weight in weights { weight.value() > 0 }
+  claim result.size == weights.size and connects(result, from.exact(), to.exact())
+  claim every i, ramp in result {
+    ramp.scale == result[0].scale
+      and ramp.change.value() == to.exact().minus(from.exact()).numerator * weights[i].value()
+  }
+
+  total = sum_of(weights)
+  rise = to.minus(from)
+  scale = rise.denominator.mul(total)
+  var start = from.numerator.mul(to.denominator).mul(total), ramps = List<Ramp>()
+  spec first = start.value()
+  for done, weight in weights {
+    invariant ramps.size == done
+    invariant start.value() == first + rise.numerator.value() * exact_sum(weights[..done])
+    invariant every i, ramp in ramps {
+      ramp.scale == scale and ramp.change.value() == rise.numerator.value() * weights[i].value()
+    }
+
+    invariant if done > 0 {
+      ramps[0].start.value() == first and ramps[done - 1].end() == start.value()
+    }
+
+    invariant every i in 1..done { ramps[i - 1].end() == ramps[i].start.value() }
+
+    change = rise.numerator.mul(weight)
+    prove exact_sum(weights[..done + 1]) == exact_sum(weights[..done]) + weight.value()
+    ramps.push(Ramp { start, change, scale })
+    start = start.add(change)
+  }
+
+  prove ramps[0].inner().equals(from.exact())
+  prove exact_sum(weights[..weights.size]) == total.value()
+  prove start.value() == first + rise.numerator.value() * total.value()
+  prove start.value() == to.numerator.value() * from.denominator.value() * total.value()
+  prove ramps[ramps.size - 1].outer()
+    == Exact { numerator: start.value(), denominator: scale.value() }
+  prove start.value() * to.denominator.value() == to.numerator.value() * scale.value()
+  ramps
+}
+
+fn sum_of(numbers: [Integer]) -> Integer {
+  claim result.value() == exact_sum(numbers)
+  claim if every number in numbers { number.value() >= 0 } {
+    result.value() >= 0 and every number in numbers { number.value() <= result.value() }
+  }
+
+  var total = Integer.from_int(0)
+  for number in numbers { total = total.add(number) }
+  total
+}
+
+spec fn exact_sum(numbers: [Integer]) -> Int { numbers.sum(number => number.value()) }
+
+spec fn Ramp.end(self) -> Int { @start.value() + @change.value() }
+
+proof fn weights_keep_proportion(
+  a: Ramp,
+  a_resistance: Fraction,
+  a_weight: Int,
+  b: Ramp,
+  b_resistance: Fraction,
+  b_weight: Int,
+  rise: Int,
+  denominator: Int,
+) {
+  require a.scale == b.scale, denominator > 0
+  require a.change.value() == rise * a_weight, b.change.value() == rise * b_weight
+  require a_resistance.exact().equals(Exact { numerator: a_weight, denominator })
+  require b_resistance.exact().equals(Exact { numerator: b_weight, denominator })
+  claim are_in_proportion(a, a_resistance, b, b_resistance)
+
+  (x, y) = (a_resistance.exact(), b_resistance.exact())
+  factor = rise * a.scale.value()
+  multiply_both_sides(x.numerator * denominator, a_weight * x.denominator, factor * y.numerator)
+  multiply_both_sides(y.numerator * denominator, b_weight * y.denominator, factor * x.numerator)
+}
