@@ -47,16 +47,18 @@ pub spec fn are_in_proportion(
   a.rise().times(b_resistance.exact()).equals(b.rise().times(a_resistance.exact()))
 }
 
+// Each ramp takes a share of the difference that's in proportion to its resistance.
+pub spec fn is_steady_flow(ramps: [Ramp], from: Exact, to: Exact, resistances: [Fraction]) -> Bool {
+  ramps.size == resistances.size and connects(ramps, from, to) and every i in 0..ramps.size {
+    every j in 0..ramps.size { are_in_proportion(ramps[i], resistances[i], ramps[j], resistances[j]) }
+  }
+}
+
 // Returns a ramp for each of the resistances, which lie one after another between `from` and `to`.
 pub fn across(from: Fraction, to: Fraction, resistances: [Fraction]) -> List<Ramp> {
   require resistances.all(resistance => resistance.numerator.sign() >= 0)
   require resistances.any(resistance => resistance.numerator.sign() > 0)
-  claim result.size == resistances.size and connects(result, from.exact(), to.exact())
-  claim every i in 0..result.size {
-    every j in 0..result.size {
-      are_in_proportion(result[i], resistances[i], result[j], resistances[j])
-    }
-  }
+  claim is_steady_flow(result, from.exact(), to.exact(), resistances)
 
   common = fraction.share_denominator(resistances)
   prove every i, weight in common.numerators {
