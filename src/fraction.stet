@@ -112,6 +112,45 @@ pub fn Fraction.is_at_most(self, other: Fraction) -> Bool {
 
 pub fn Fraction.is_below(self, other: Fraction) -> Bool { not other.is_at_most(self) }
 
+pub fn smaller(a: Fraction, b: Fraction) -> Fraction {
+  claim result == a or result == b
+  claim every x: Exact {
+    if x.denominator > 0 {
+      x.is_at_most(result.exact()) == (x.is_at_most(a.exact()) and x.is_at_most(b.exact()))
+        and result.exact().is_at_most(x) == (a.exact().is_at_most(x) or b.exact().is_at_most(x))
+    }
+  } by { order_of_three(a.exact(), b.exact(), x) }
+
+  if a.is_at_most(b) { a } else { b }
+}
+
+pub fn larger(a: Fraction, b: Fraction) -> Fraction {
+  claim result == a or result == b
+  claim every x: Exact {
+    if x.denominator > 0 {
+      x.is_at_most(result.exact()) == (x.is_at_most(a.exact()) or x.is_at_most(b.exact()))
+        and result.exact().is_at_most(x) == (a.exact().is_at_most(x) and b.exact().is_at_most(x))
+    }
+  } by { order_of_three(a.exact(), b.exact(), x) }
+
+  if a.is_at_most(b) { b } else { a }
+}
+
+// Over one denominator, three fractions compare as their numerators do. So their order is transitive.
+pub proof fn order_of_three(a: Exact, b: Exact, c: Exact) {
+  require a.denominator > 0, b.denominator > 0, c.denominator > 0
+  claim is_transitive(a, b, c) and is_transitive(a, c, b) and is_transitive(b, a, c)
+  claim is_transitive(b, c, a) and is_transitive(c, a, b) and is_transitive(c, b, a)
+
+  scaling_keeps_order(a.numerator * b.denominator, b.numerator * a.denominator, c.denominator)
+  scaling_keeps_order(a.numerator * c.denominator, c.numerator * a.denominator, b.denominator)
+  scaling_keeps_order(b.numerator * c.denominator, c.numerator * b.denominator, a.denominator)
+}
+
+pub spec fn is_transitive(a: Exact, b: Exact, c: Exact) -> Bool {
+  if a.is_at_most(b) and b.is_at_most(c) { a.is_at_most(c) } else { true }
+}
+
 pub data CommonFractions { numerators: List<Integer>, denominator: Integer }
 
 // Rewrites the fractions over one denominator. It only grows when it has to, so that many layers of
