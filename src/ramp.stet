@@ -30,6 +30,45 @@ pub fn Ramp.at(self, place: Fraction) -> Fraction {
   }
 }
 
+pub fn Ramp.level(value: Fraction) -> Ramp {
+  claim every place: Exact {
+    every x: Exact {
+      if place.denominator > 0 {
+        result.exact_at(place).is_at_most(x) == value.exact().is_at_most(x)
+          and x.is_at_most(result.exact_at(place)) == x.is_at_most(value.exact())
+      }
+    }
+  } by { scaling_keeps_order(value.numerator.value() * x.denominator, x.numerator * value.denominator.value(), place.denominator) }
+
+  Ramp { start: value.numerator, change: Integer.from_int(0), scale: value.denominator }
+}
+
+pub fn Ramp.plus(self, amount: Fraction) -> Ramp {
+  claim every place: Exact { result.exact_at(place) == @exact_at(place).plus(amount.exact()) }
+
+  Ramp {
+    start: @start.mul(amount.denominator).add(amount.numerator.mul(@scale)),
+    change: @change.mul(amount.denominator),
+    scale: @scale.mul(amount.denominator),
+  }
+}
+
+pub fn Ramp.minus(self, amount: Fraction) -> Ramp {
+  claim every place: Exact { result.exact_at(place) == @exact_at(place).minus(amount.exact()) }
+
+  @plus(Fraction { ..amount, numerator: amount.numerator.neg() })
+}
+
+pub fn Ramp.times(self, factor: Fraction) -> Ramp {
+  claim every place: Exact { result.exact_at(place) == @exact_at(place).times(factor.exact()) }
+
+  Ramp {
+    start: @start.mul(factor.numerator),
+    change: @change.mul(factor.numerator),
+    scale: @scale.mul(factor.denominator),
+  }
+}
+
 // The ramps lead from one value to the other, with no jumps.
 pub spec fn connects(ramps: [Ramp], from: Exact, to: Exact) -> Bool {
   ramps.size > 0

@@ -1,0 +1,78 @@
+// Finds where water condenses in a layer.
+//
+// Vapor pressure is straight across a layer, but saturation pressure bends at each row of the
+// table, so the two can meet between faces that are dry. Within one segment of the table both are
+// straight, and so each segment is solved exactly. Nothing is sampled.
+import ./fraction { Exact, Fraction, whole }
+import ./profile { LayerProfile }
+import ./ramp { Ramp }
+import ./saturation { Segment, Table }
+import ./span { Span, is_in }
+
+pub spec fn is_in_layer(place: Exact) -> Bool {
+  0 <= place.numerator <= place.denominator and place.denominator > 0
+}
+
+pub spec fn is_saturated(layer: LayerProfile, segment: Segment, place: Exact) -> Bool {
+  temperature = layer.temperature.exact_at(place)
+  is_in_layer(place)
+    and segment.covers(temperature)
+    and segment.line_at(temperature).is_at_most(layer.vapor.exact_at(place))
+}
+
+// Returns the stretches where vapor pressure reaches saturation, from the inner face outward.
+pub fn wet_spans(layer: LayerProfile, table: Table) -> List<Span> {
+  claim every place: Exact {
+    (any span in result { span.has(place) })
+      == any segment in table.segments { is_saturated(layer, segment, place) }
+  }
+
+  var spans = List<Span>()
+  for done, segment in table.segments {
+    invariant every place: Exact {
+      (any span in spans { span.has(place) })
+        == any i in 0..done { is_saturated(layer, table.segments[i], place) }
+    }
+
+    if wet_span(layer, segment) is some(wet) { add_span(edit spans, wet) }
+  }
+
+  // The table runs from cold to warm.
+  if layer.temperature.change.negative { spans.reversed() } else { spans }
+}
+
+// Adds a span to the end of the list, as part of the last one if the two meet.
+fn add_span(edit spans: List<Span>, added: Span) {
+  claim every place: Exact {
+    (any span in spans { span.has(place) })
+      == (added.has(place) or any span in old spans { span.has(place) })
+  }
+
+  if spans.last()?.join(added) is some(both) {
+    spans[spans.size - 1] = both
+  } else {
+    spans.push(added)
+  }
+}
+
+fn wet_span(layer: LayerProfile, segment: Segment) -> Span? {
+  claim every place: Exact { is_in(place, result) == is_saturated(layer, segment, place) }
+
+  saturation = layer.temperature.minus(Fraction.from_figure(segment.colder.temperature))
+    .times(segment.slope())
+    .plus(Fraction.from_figure(segment.colder.pressure))
+  covered_span(layer.temperature, segment)?.where_at_most(saturation, layer.vapor)
+}
+
+// Returns the stretch of the layer whose temperatures are in this segment.
+fn covered_span(temperature: Ramp, segment: Segment) -> Span? {
+  claim every place: Exact {
+    is_in(place, result) == (is_in_layer(place) and segment.covers(temperature.exact_at(place)))
+  }
+
+  lowest = Fraction.from_figure(segment.colder.temperature)
+  highest = Fraction.from_figure(segment.warmer.temperature)
+  Span.whole_layer()
+    .where_at_most(Ramp.level(lowest), temperature)
+    ?.where_at_most(temperature, Ramp.level(highest))
+}
