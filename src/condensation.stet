@@ -64,6 +64,16 @@ fn wet_span(layer: LayerProfile, segment: Segment) -> Span? {
   covered_span(layer.temperature, segment)?.where_at_most(saturation, layer.vapor)
 }
 
+// Returns the places where the layer's temperature enters or leaves a segment of the table.
+pub fn bends(temperature: Ramp, table: Table) -> List<Fraction> {
+  var places = List<Fraction>()
+  for segment in table.segments {
+    if covered_span(temperature, segment) is some(span) { places.extend([span.from, span.to]) }
+  }
+
+  places
+}
+
 // Returns the stretch of the layer whose temperatures are in this segment.
 fn covered_span(temperature: Ramp, segment: Segment) -> Span? {
   claim every place: Exact {

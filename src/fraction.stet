@@ -4,6 +4,7 @@ import big { Integer }
 
 // A number as the designer writes it.
 pub type Figure = Decimal(9)
+pub type Positive = Figure where it > 0
 
 const figure_scale = 1_000_000_000
 
@@ -119,7 +120,9 @@ pub fn smaller(a: Fraction, b: Fraction) -> Fraction {
       x.is_at_most(result.exact()) == (x.is_at_most(a.exact()) and x.is_at_most(b.exact()))
         and result.exact().is_at_most(x) == (a.exact().is_at_most(x) or b.exact().is_at_most(x))
     }
-  } by { order_of_three(a.exact(), b.exact(), x) }
+  } by {
+    order_of_three(a.exact(), b.exact(), x)
+  }
 
   if a.is_at_most(b) { a } else { b }
 }
@@ -131,12 +134,15 @@ pub fn larger(a: Fraction, b: Fraction) -> Fraction {
       x.is_at_most(result.exact()) == (x.is_at_most(a.exact()) or x.is_at_most(b.exact()))
         and result.exact().is_at_most(x) == (a.exact().is_at_most(x) and b.exact().is_at_most(x))
     }
-  } by { order_of_three(a.exact(), b.exact(), x) }
+  } by {
+    order_of_three(a.exact(), b.exact(), x)
+  }
 
   if a.is_at_most(b) { b } else { a }
 }
 
-// Over one denominator, three fractions compare as their numerators do. So their order is transitive.
+// Over one denominator, three fractions compare as their numerators do. So their order is
+// transitive.
 pub proof fn order_of_three(a: Exact, b: Exact, c: Exact) {
   require a.denominator > 0, b.denominator > 0, c.denominator > 0
   claim is_transitive(a, b, c) and is_transitive(a, c, b) and is_transitive(b, a, c)
@@ -164,9 +170,12 @@ pub fn share_denominator(fractions: [Fraction]) -> CommonFractions {
   var numerators = List<Integer>(), denominator = Integer.from_int(1)
   for done, fraction in fractions {
     invariant numerators.size == done and denominator.value() > 0
-    invariant every i, numerator in numerators { is_rewritten(fractions[i], numerator, denominator) }
+    invariant every i, numerator in numerators {
+      is_rewritten(fractions[i], numerator, denominator)
+    }
 
-    division = denominator.div_rem_floor(fraction.denominator) else panic("a denominator isn't zero")
+    division =
+      denominator.div_rem_floor(fraction.denominator) else panic("a denominator isn't zero")
     if division.remainder.is_zero() {
       numerators.push(fraction.numerator.mul(division.quotient))
     } else {
@@ -183,6 +192,7 @@ pub fn share_denominator(fractions: [Fraction]) -> CommonFractions {
           fraction.denominator.value(),
         )
       }
+
       numerators.push(fraction.numerator.mul(denominator))
       denominator = denominator.mul(fraction.denominator)
     }
@@ -202,6 +212,25 @@ fn scale_all(numbers: [Integer], factor: Integer) -> List<Integer> {
 
 pub spec fn is_rewritten(fraction: Fraction, numerator: Integer, denominator: Integer) -> Bool {
   fraction.exact().equals(Exact { numerator: numerator.value(), denominator: denominator.value() })
+}
+
+pub fn sum_of(numbers: [Integer]) -> Integer {
+  claim result.value() == exact_sum(numbers)
+  claim if every number in numbers { number.value() >= 0 } {
+    result.value() >= 0 and every number in numbers { number.value() <= result.value() }
+  }
+
+  var total = Integer.from_int(0)
+  for number in numbers { total = total.add(number) }
+  total
+}
+
+pub spec fn exact_sum(numbers: [Integer]) -> Int { numbers.sum(number => number.value()) }
+
+// Adding many fractions by `plus` would multiply all their denominators together.
+pub fn total(fractions: [Fraction]) -> Fraction {
+  common = share_denominator(fractions)
+  Fraction { numerator: sum_of(common.numerators), denominator: common.denominator }
 }
 
 // Writes the number with this many decimal places. A number that rounds to zero has no sign.

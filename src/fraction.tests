@@ -25,3 +25,8 @@ test "a shared denominator only grows when it has to" {
   common = share_denominator([Fraction(1, 6), Fraction(2, 3), Fraction(1, 5)])
   expect "{common.numerators} / {common.denominator}" == "[5, 20, 6] / 30"
 }
+
+test "a total is exact" {
+  expect total([Fraction(1, 6), Fraction(1, 3), Fraction(1, 2)]).to_fixed(20)
+    == "1.00000000000000000000"
+}

@@ -1,6 +1,6 @@
 // Temperature and vapor pressure each change at a steady rate across a layer.
 import big { Integer }
-import ./fraction { Exact, Fraction, whole }
+import ./fraction { Exact, Fraction, exact_sum, whole }
 
 // A place in a layer is a fraction, from 0 at its inner face to 1 at its outer face. The ramp's
 // value there is (start + change * place) / scale.
@@ -38,13 +38,21 @@ pub fn Ramp.level(value: Fraction) -> Ramp {
           and x.is_at_most(result.exact_at(place)) == x.is_at_most(value.exact())
       }
     }
-  } by { scaling_keeps_order(value.numerator.value() * x.denominator, x.numerator * value.denominator.value(), place.denominator) }
+  } by {
+    scaling_keeps_order(
+      value.numerator.value() * x.denominator,
+      x.numerator * value.denominator.value(),
+      place.denominator,
+    )
+  }
 
   Ramp { start: value.numerator, change: Integer.from_int(0), scale: value.denominator }
 }
 
 pub fn Ramp.plus(self, amount: Fraction) -> Ramp {
-  claim every place: Exact { result.exact_at(place) == @exact_at(place).plus(amount.exact()) }
+  claim every place: Exact {
+    result.exact_at(place) == @exact_at(place).plus(amount.exact())
+  }
 
   Ramp {
     start: @start.mul(amount.denominator).add(amount.numerator.mul(@scale)),
@@ -54,13 +62,17 @@ pub fn Ramp.plus(self, amount: Fraction) -> Ramp {
 }
 
 pub fn Ramp.minus(self, amount: Fraction) -> Ramp {
-  claim every place: Exact { result.exact_at(place) == @exact_at(place).minus(amount.exact()) }
+  claim every place: Exact {
+    result.exact_at(place) == @exact_at(place).minus(amount.exact())
+  }
 
   @plus(Fraction { ..amount, numerator: amount.numerator.neg() })
 }
 
 pub fn Ramp.times(self, factor: Fraction) -> Ramp {
-  claim every place: Exact { result.exact_at(place) == @exact_at(place).times(factor.exact()) }
+  claim every place: Exact {
+    result.exact_at(place) == @exact_at(place).times(factor.exact())
+  }
 
   Ramp {
     start: @start.mul(factor.numerator),
@@ -89,7 +101,9 @@ pub spec fn are_in_proportion(
 // Each ramp takes a share of the difference that's in proportion to its resistance.
 pub spec fn is_steady_flow(ramps: [Ramp], from: Exact, to: Exact, resistances: [Fraction]) -> Bool {
   ramps.size == resistances.size and connects(ramps, from, to) and every i in 0..ramps.size {
-    every j in 0..ramps.size { are_in_proportion(ramps[i], resistances[i], ramps[j], resistances[j]) }
+    every j in 0..ramps.size {
+      are_in_proportion(ramps[i], resistances[i], ramps[j], resistances[j])
+    }
   }
 }
 
@@ -136,7 +150,7 @@ fn split_by_weights(from: Fraction, to: Fraction, weights: [Integer]) -> List<Ra
       and ramp.change.value() == to.exact().minus(from.exact()).numerator * weights[i].value()
   }
 
-  total = sum_of(weights)
+  total = fraction.sum_of(weights)
   rise = to.minus(from)
   scale = rise.denominator.mul(total)
   var start = from.numerator.mul(to.denominator).mul(total), ramps = List<Ramp>()
@@ -169,19 +183,6 @@ fn split_by_weights(from: Fraction, to: Fraction, weights: [Integer]) -> List<Ra
   prove start.value() * to.denominator.value() == to.numerator.value() * scale.value()
   ramps
 }
-
-fn sum_of(numbers: [Integer]) -> Integer {
-  claim result.value() == exact_sum(numbers)
-  claim if every number in numbers { number.value() >= 0 } {
-    result.value() >= 0 and every number in numbers { number.value() <= result.value() }
-  }
-
-  var total = Integer.from_int(0)
-  for number in numbers { total = total.add(number) }
-  total
-}
-
-spec fn exact_sum(numbers: [Integer]) -> Int { numbers.sum(number => number.value()) }
 
 spec fn Ramp.end(self) -> Int { @start.value() + @change.value() }
 

@@ -1,9 +1,9 @@
 // Builds walls for the tests.
-import ./fraction { Figure }
+import ./fraction { Figure, Positive }
 import ./saturation { Row, Table }
-import ./wall { Air, Layer, Percent, Positive, Wall }
+import ./wall { Air, Layer, Percent, Wall }
 
-pub fn table_of(rows: [(Figure, Figure)]) -> Table {
+pub fn table_of(rows: [(Figure, Positive)]) -> Table {
   Table(rows.map(((temperature, pressure)) => Row { temperature, pressure }))
 }
 

@@ -1,8 +1,8 @@
 // The designer's table of saturation pressure by temperature.
-import ./fraction { Exact, Figure, Fraction, exactly }
+import ./fraction { Exact, Figure, Fraction, Positive, exactly }
 
 // A temperature in °C, and its saturation pressure in Pa.
-pub data Row { temperature: Figure, pressure: Figure }
+pub data Row { temperature: Figure, pressure: Positive }
 
 // Two neighboring rows. Between them, saturation pressure follows a straight line.
 pub data Segment { colder: Row, warmer: Row }

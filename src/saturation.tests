@@ -1,4 +1,4 @@
-fn row(temperature: Figure, pressure: Figure) -> Row { Row { temperature, pressure } }
+fn row(temperature: Figure, pressure: Positive) -> Row { Row { temperature, pressure } }
 
 fn look_up(temperature: Figure) -> Text? {
   unsorted = Table([row(10, 1228), row(-10, 260), row(0, 611)])

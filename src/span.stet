@@ -4,7 +4,8 @@ import ./fraction { Exact, Fraction, whole }
 import ./ramp { Ramp }
 
 // The places from one to another, including both. It may be a single place.
-pub data Span { from: Fraction, to: Fraction }
+pub type Span { pub readonly from: Fraction, pub readonly to: Fraction }
+  claim @from.exact().is_at_most(@to.exact())
 
 pub spec fn Span.has(self, place: Exact) -> Bool {
   place.denominator > 0 and @from.exact().is_at_most(place) and place.is_at_most(@to.exact())
@@ -63,7 +64,10 @@ fn Span.where_nonnegative(self, start: Integer, change: Integer) -> Span? {
 }
 
 fn between(from: Fraction, to: Fraction) -> Span? {
-  claim every place: Exact { is_in(place, result) == Span { from, to }.has(place) } by {
+  claim every place: Exact {
+    is_in(place, result)
+      == (place.denominator > 0 and from.exact().is_at_most(place) and place.is_at_most(to.exact()))
+  } by {
     if place.denominator > 0 { fraction.order_of_three(from.exact(), place, to.exact()) }
   }
 

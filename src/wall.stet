@@ -1,8 +1,7 @@
 // What the designer says about a wall, and the resistances that follow from it.
-import ./fraction { Figure, Fraction, exactly, whole }
+import ./fraction { Figure, Fraction, Positive, exactly, whole }
 import ./saturation
 
-pub type Positive = Figure where it > 0
 pub type NonNegative = Figure where it >= 0
 pub type Percent = Figure where 0 <= it <= 100
 

@@ -1,0 +1,105 @@
+// All that's known about a wall: its profiles, where it's wet, and the values at any place in it.
+import ./condensation { is_saturated }
+import ./fraction { Exact, Fraction }
+import ./profile { LayerProfile, Profile }
+import ./ramp { Ramp }
+import ./saturation { Table }
+import ./span { Span }
+import ./wall { Wall }
+
+pub data LayerSurvey {
+  depth: Ramp,  // mm from the inner surface of the wall
+  profile: LayerProfile,
+  zones: List<Span>,  // where water condenses
+}
+
+pub type Survey {
+  pub readonly wall: Wall,
+  pub readonly profile: Profile,
+  pub readonly layers: List<LayerSurvey>,
+}
+  claim @layers.size == @wall.layers.size
+  claim every layer in @layers { layer.has_right_zones(@wall.saturation) }
+
+// Temperature is in °C, and the pressures are in Pa.
+pub data Reading { temperature: Fraction, vapor: Fraction, saturation: Fraction }
+
+// A place is in a zone if vapor pressure reaches saturation there, and only then.
+pub spec fn LayerSurvey.has_right_zones(self, table: Table) -> Bool {
+  every place: Exact {
+    (any zone in @zones { zone.has(place) }) == @is_wet_at(place, table)
+  }
+}
+
+pub spec fn LayerSurvey.is_wet_at(self, place: Exact, table: Table) -> Bool {
+  any segment in table.segments { is_saturated(@profile, segment, place) }
+}
+
+pub fn Survey.new(wall: Wall) -> Survey {
+  claim if succeeds { result.wall == wall and result.profile == Profile(wall) }
+  claim if succeeds {
+    every i, layer in result.layers { layer.profile == result.profile.layer(i) }
+  }
+
+  profile = Profile(wall)
+  thicknesses = wall.layers.map(layer => Fraction.from_figure(layer.thickness))
+  depths = ramp.across(Fraction(0), fraction.total(thicknesses), thicknesses)
+  var layers = List<LayerSurvey>()
+  for i, depth in depths {
+    zones = condensation.wet_spans(profile.layer(i), wall.saturation)
+    layers.push(LayerSurvey { depth, profile: profile.layer(i), zones })
+  }
+
+  Survey { wall, profile, layers }
+}
+
+pub fn Survey.has_condensation(self) -> Bool {
+  // A wall that's passed as dry has no wet place, and one that isn't passed has one.
+  claim result == any layer in @layers {
+    any place: Exact { layer.is_wet_at(place, @wall.saturation) }
+  }
+
+  for layer in @layers {
+    if layer.zones.first() is some(zone) {
+      prove zone.has(zone.from.exact())
+      return true
+    }
+  }
+
+  false
+}
+
+// The temperature has to be in the table, as any between the indoor and the outdoor one is.
+pub fn Reading.new(temperature: Fraction, vapor: Fraction, table: Table) -> Reading {
+  saturation = table.pressure_at(temperature) else panic("the table covers the whole wall")
+  Reading { temperature, vapor, saturation }
+}
+
+pub fn Reading.is_saturated(self) -> Bool { @saturation.is_at_most(@vapor) }
+
+// In percent. It's over 100 where the profile is above saturation.
+pub fn Reading.humidity(self) -> Fraction { @vapor.times(Fraction(100)).over(@saturation) }
+
+pub fn LayerSurvey.reading_at(self, place: Fraction, table: Table) -> Reading {
+  Reading(@profile.temperature.at(place), @profile.vapor.at(place), table)
+}
+
+// Returns none unless some place inside the layer is more humid than both its faces.
+pub fn LayerSurvey.most_humid_place(self, table: Table) -> Fraction? {
+  var highest = fraction.larger(
+    @reading_at(Fraction(0), table).humidity(),
+    @reading_at(Fraction(1), table).humidity(),
+  )
+  var found: Fraction? = none
+
+  // From one bend to the next, humidity only rises or only falls.
+  for place in condensation.bends(@profile.temperature, table) {
+    humidity = @reading_at(place, table).humidity()
+    if highest.is_below(humidity) {
+      highest = humidity
+      found = place
+    }
+  }
+
+  found
+}
