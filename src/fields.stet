@@ -1,0 +1,66 @@
+// The named numbers on one line of a wall file, such as `thickness=100mm`.
+import ./fraction { Figure, Positive }
+
+// A mistake in a wall file, in words for the designer.
+pub data Mistake { message: Text }
+
+// Thickness and humidity carry their units, since 0.1 for 100 mm or 0.5 for 50% would otherwise be
+// taken at its word, and could make a wet wall look dry.
+pub table Field      | key: Str             | unit: Str | example: Str {
+  temperature        | "temperature"        | ""        | "20"
+  humidity           | "humidity"           | "%"       | "50"
+  surface_resistance | "surface-resistance" | ""        | "0.13"
+  thickness          | "thickness"          | "mm"      | "100"
+  conductivity       | "conductivity"       | ""        | "0.04"
+  resistance         | "resistance"         | ""        | "0.18"
+  mu                 | "mu"                 | ""        | "10"
+  sd                 | "sd"                 | "m"       | "2"
+}
+
+fn Field.sample(self) -> Text { "{@key}={@example}{@unit}" }
+
+pub type Fields { values: Map<Field, Figure> }
+
+pub fn mistake(message: Str) -> Mistake { Mistake { message } }
+
+pub fn parse_figure(text: Str) -> Figure {
+  Figure.read(text) else fail mistake(
+    "\"{text}\" isn't a number like 12.5, below 9 billion and with at most 9 decimal places"
+  )
+}
+
+// Each word has to give one of the allowed fields, and no field may come twice.
+pub fn Fields.parse(words: [Str], allowed: [Field]) -> Fields {
+  var values = Map<Field, Figure>()
+  for word in words {
+    (key, rest) = word.cut('=')
+    value = rest else ""
+    if key.is_empty() or value.is_empty() {
+      fail mistake("expected NAME=VALUE, with no spaces, but found \"{word}\"")
+    }
+
+    field = allowed.first_where(field => field.key == key) else fail mistake(
+      "\"{key}\" isn't known here; use {allowed.map(field => field.key).join(", ")}"
+    )
+    if values.has(field) { fail mistake("{key} is given twice") }
+    number = value.strip_suffix(field.unit)
+      else fail mistake("{key} needs its unit, as in {field.sample()}")
+    values[field] = parse_figure(number)
+  }
+
+  Fields { values }
+}
+
+fn missing(field: Field) -> Mistake { mistake("{field.key} is missing, as in {field.sample()}") }
+
+pub fn Fields.required(self, field: Field) -> Figure { @values.get(field) else fail missing(field) }
+
+// Returns none if the field wasn't given.
+pub fn Fields.positive(self, field: Field) -> Positive? {
+  figure = try @values.get(field)
+  Positive.of(figure) else fail mistake("{field.key} must be above 0")
+}
+
+pub fn Fields.required_positive(self, field: Field) -> Positive {
+  @positive(field) else fail missing(field)
+}
