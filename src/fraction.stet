@@ -8,6 +8,8 @@ pub type Positive = Figure where it > 0
 
 const figure_scale = 1_000_000_000
 
+pub fn plain(figure: Figure) -> Text { figure.text().without_trailing_zeros() }
+
 // Fractions aren't reduced, so compare them with `is_at_most` or `is_below`, and not with `==`.
 pub data Fraction { numerator: Integer, denominator: Integer } where denominator.sign() > 0
 

@@ -1,0 +1,128 @@
+// Reads a wall file. README.md describes its layout.
+import ./fields { Fields, Mistake, mistake }
+import ./fraction { Figure, Positive, plain }
+import ./saturation { Row, Table, TableError }
+import ./wall {
+  Air, Kind, Layer, Material, MaterialError, NonNegative, Percent, VaporResistance, Wall,
+}
+
+// There's no line for a mistake in the file as a whole.
+pub data InvalidWall { line: Int?, message: Text }
+
+const absolute_zero: Figure = -273.15
+
+// What the lines so far have said.
+type Draft {
+  indoor: Air? = none,
+  outdoor: Air? = none,
+  layers: List<Layer> = [],
+  rows: List<Row> = [],
+}
+
+pub fn parse(text: Str) -> Wall {
+  var draft = Draft {}
+  for index, line in text.lines() {
+    (content, _) = line.cut('#')
+    draft.add(content.words().list()) catch e {
+      fail InvalidWall { line: index + 1, message: e.message }
+    }
+  }
+
+  draft.finish() catch e { fail InvalidWall { line: none, message: e.message } }
+}
+
+fn Draft.add(edit self, words: [Str]) {
+  keyword = words.first() else return
+  rest = words[1..]
+  match keyword {
+    "indoor" if @indoor is none => @indoor = parse_air(rest)
+    "outdoor" if @outdoor is none => @outdoor = parse_air(rest)
+    "indoor" | "outdoor" => fail mistake("there's already an {keyword} line")
+    "solid" => @layers.push(parse_layer(:solid, rest))
+    "gap" => @layers.push(parse_layer(:gap, rest))
+    "saturation" => @rows.push(parse_row(rest))
+    else => fail mistake(
+      "a line begins with indoor, outdoor, solid, gap or saturation, not \"{keyword}\""
+    )
+  }
+}
+
+fn Draft.finish(self) -> Wall {
+  indoor = @indoor else fail mistake("there's no indoor line")
+  outdoor = @outdoor else fail mistake("there's no outdoor line")
+  if @layers.is_empty() {
+    fail mistake("the wall has no layers; add a solid or a gap line")
+  }
+
+  saturation = Table(@rows) catch e { fail mistake(explain_table(e)) }
+  Wall { indoor, outdoor, layers: @layers, saturation }
+}
+
+fn parse_air(words: [Str]) -> Air {
+  given = Fields.parse(words, [:temperature, :humidity, :surface_resistance])
+  temperature = given.required(:temperature)
+  humidity =
+    Percent.of(given.required(:humidity)) else fail mistake("humidity must be from 0% to 100%")
+  surface_resistance = NonNegative.of(given.required(:surface_resistance))
+    else fail mistake("surface-resistance can't be negative")
+  Air { temperature, humidity, surface_resistance }
+}
+
+// The layer's name is all the words before its first field.
+fn parse_layer(kind: Kind, words: [Str]) -> Layer {
+  name_end = words.find_where(word => word.has('=')) else words.size
+  if name_end == 0 { fail mistake("a {kind.name} needs a name before its values") }
+
+  given = Fields.parse(words[name_end..], [:thickness, :conductivity, :resistance, :mu, :sd])
+  (conductivity, resistance) = (given.positive(:conductivity), given.positive(:resistance))
+  material = Material(kind, conductivity, resistance) catch e { fail mistake(explain_material(e)) }
+  Layer {
+    name: words[..name_end].join(" "),
+    thickness: given.required_positive(:thickness),
+    material,
+    vapor: vapor_resistance(kind, given),
+  }
+}
+
+fn vapor_resistance(kind: Kind, given: Fields) -> VaporResistance {
+  match (given.positive(:mu), given.positive(:sd)) {
+    (some(_), some(_)) => fail mistake("give mu or sd, but not both")
+    (some(mu), none) => :factor(mu)
+    (none, some(sd)) => :stated(sd)
+    (none, none) if kind is :gap => :factor(1)  // Mu is measured against air.
+    (none, none) => fail mistake("a solid needs a vapor resistance, as in mu=10 or sd=2m")
+  }
+}
+
+fn parse_row(words: [Str]) -> Row {
+  [degrees, pascals] =
+    words else fail mistake("expected a temperature and a pressure, as in saturation 20 2337")
+  temperature = fields.parse_figure(degrees)
+  if temperature < absolute_zero { fail mistake("{degrees} °C is below absolute zero") }
+  pressure = Positive.of(fields.parse_figure(pascals))
+    else fail mistake("a saturation pressure must be above 0")
+  Row { temperature, pressure }
+}
+
+const why_gaps_differ =
+  "Heat also crosses a gap by radiation and moving air, so thickness divided by "
+    + "conductivity would overstate its insulation."
+
+fn explain_material(error: MaterialError) -> Text {
+  match error {
+    :gap_with_conductivity => "an air gap can't have a conductivity. {why_gaps_differ} "
+      + "Remove the conductivity and state the gap's own thermal resistance, as in resistance=0.18"
+    :gap_without_resistance => "an air gap needs its own thermal resistance, as in resistance=0.18"
+    :solid_with_resistance => "a solid takes a conductivity, and only a gap takes a resistance"
+    :solid_without_conductivity => "a solid needs a conductivity, as in conductivity=0.04"
+  }
+}
+
+fn explain_table(error: TableError) -> Text {
+  match error {
+    :too_few_rows => "the table needs at least two saturation lines, such as saturation 20 2337"
+    :repeated(temperature) => "the saturation table gives {plain(temperature)} °C twice"
+    :falls(colder, warmer) => "saturation pressure rises with temperature, but the table's falls "
+      + "from {plain(colder.temperature)} °C to {plain(warmer.temperature)} °C"
+  }
+}

@@ -1,0 +1,87 @@
+const sample = """
+  # A comment, and then a blank line.
+
+  indoor temperature=20 humidity=50% surface-resistance=0.13
+  outdoor temperature=-5 humidity=80.5% surface-resistance=0
+  solid Mineral  wool thickness=100mm conductivity=0.04 mu=1.5  # a batt
+  gap Cavity thickness=50mm resistance=0.18
+  solid Brick sd=1m conductivity=0.77 thickness=102.5mm
+  saturation 20 2337
+  saturation -5 401
+  """
+
+// Returns what's wrong with the sample once a part of it has been replaced.
+fn complaint(part: Str, replacement: Str) -> Text {
+  _ = parse(sample.replace(part, replacement)) catch e {
+    return if e.line is some(line) { "{line}: {e.message}" } else { e.message }
+  }
+
+  "nothing"
+}
+
+test "a wall file is read, whatever its line endings" {
+  expect parse(each("", "\u{feff}") + sample.replace("\n", each("\n", "\r\n"))) == Wall {
+    indoor: Air { temperature: 20, humidity: 50, surface_resistance: 0.13 },
+    outdoor: Air { temperature: -5, humidity: 80.5, surface_resistance: 0 },
+    layers: [
+      Layer { name: "Mineral wool", thickness: 100, material: :solid(0.04), vapor: :factor(1.5) },
+      Layer { name: "Cavity", thickness: 50, material: :gap(0.18), vapor: :factor(1) },
+      Layer { name: "Brick", thickness: 102.5, material: :solid(0.77), vapor: :stated(1) },
+    ],
+    saturation: Table([
+      Row { temperature: -5, pressure: 401 },
+      Row { temperature: 20, pressure: 2337 },
+    ]),
+  }
+}
+
+test "a gap with a conductivity is rejected with the reason, even if it has a resistance too" {
+  message =
+    complaint("resistance=0.18", each("conductivity=0.025", "resistance=2 conductivity=0.025"))
+  expect message.starts_with("6: an air gap can't have a conductivity.")
+  expect message.contains("radiation and moving air") and message.contains("overstate")
+}
+
+test "mistakes in a layer" {
+  expect complaint("resistance=0.18", "")
+    == "6: an air gap needs its own thermal resistance, as in resistance=0.18"
+  expect complaint("resistance=0.18", "resistance=0") == "6: resistance must be above 0"
+  expect complaint("conductivity=0.04", "")
+    == "5: a solid needs a conductivity, as in conductivity=0.04"
+  expect complaint("conductivity=0.04", "conductivity=0") == "5: conductivity must be above 0"
+  expect complaint("conductivity=0.04", "resistance=2.5")
+    == "5: a solid takes a conductivity, and only a gap takes a resistance"
+  expect complaint("mu=1.5", "") == "5: a solid needs a vapor resistance, as in mu=10 or sd=2m"
+  expect complaint("mu=1.5", "mu=1.5 sd=1m") == "5: give mu or sd, but not both"
+  expect complaint("Cavity", "") == "6: a gap needs a name before its values"
+}
+
+test "mistakes in the air" {
+  expect complaint("50%", each("-1%", "100.1%")) == "3: humidity must be from 0% to 100%"
+  expect complaint("=0.13", "=-0.13") == "3: surface-resistance can't be negative"
+  expect complaint("outdoor", "indoor") == "4: there's already an indoor line"
+  expect complaint("indoor", "#") == "there's no indoor line"
+  expect complaint("outdoor", "#") == "there's no outdoor line"
+}
+
+test "mistakes in the table" {
+  expect complaint("-5 401", "-5")
+    == "9: expected a temperature and a pressure, as in saturation 20 2337"
+  expect complaint("-5 401", "-5 0") == "9: a saturation pressure must be above 0"
+  expect complaint("-5 401", "-300 1") == "9: -300 °C is below absolute zero"
+  expect complaint("-5 401", "20 401") == "the saturation table gives 20 °C twice"
+  expect complaint("2337", "233")
+    == "saturation pressure rises with temperature, but the table's falls from -5 °C to 20 °C"
+  expect complaint("saturation 20", "#").starts_with("the table needs at least two")
+}
+
+test "mistakes in the file as a whole" {
+  expect complaint("gap", "air")
+    == `6: a line begins with indoor, outdoor, solid, gap or saturation, not "air"`
+  expect parse(sample.replace("solid", "#").replace("gap", "#")) fails InvalidWall {
+    line: none,
+    message: "the wall has no layers; add a solid or a gap line",
+  }
+
+  expect parse("") fails InvalidWall { line: none, .. }
+}
