@@ -27,3 +27,6 @@
 - Only the first mistake in a file is reported.
 - A number may have at most 9 decimal places and be up to about 9 billion. One that doesn't fit is
   rejected and not rounded.
+- Humidity is shown rounded down, so that a dry place never shows 100.0. Other numbers are rounded to
+  the nearest. In a wet zone, humidity is shown above 100, as the straight profile gives it.
+- A zone that crosses several layers is listed once for each.

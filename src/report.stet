@@ -1,10 +1,95 @@
 // The report that the designer reads.
 import printf
+import unicode
 import ./fraction { Fraction }
+import ./profile
+import ./saturation { Table }
 import ./span { Span }
-import ./survey { LayerSurvey, Survey }
+import ./survey { LayerSurvey, Reading, Survey }
+import ./wall { Air }
 
-pub fn write(survey: Survey) -> Text { verdict(survey) }
+// The verdict comes last, so that it's still on the screen when the command ends.
+pub fn write(survey: Survey) -> Text {
+  [layer_table(survey), profile_table(survey), verdict(survey)].join("\n")
+}
+
+fn layer_table(survey: Survey) -> Text {
+  wall = survey.wall
+  (thermal, vapor) = (profile.thermal_resistances(wall), profile.vapor_resistances(wall))
+  var rows: List<List<Text>> = [
+    ["LAYERS", "", "Thickness", "Thermal resistance", "Vapor resistance"],
+    ["", "", "mm", "m²K/W", "m of air"],
+    ["Inner surface", "", "", thermal[0].to_fixed(3)],
+  ]
+  for index, layer in wall.layers {
+    kind = match layer.material {
+      :solid(_) => "solid"
+      :gap(_) => "gap"
+    }
+
+    thickness = Fraction.from_figure(layer.thickness).to_fixed(2)
+    rows.push([
+      title(survey, index),
+      kind,
+      thickness,
+      thermal[index + 1].to_fixed(3),
+      vapor[index].to_fixed(3),
+    ])
+  }
+
+  rows.push(["Outer surface", "", "", thermal[thermal.size - 1].to_fixed(3)])
+  rows.push([
+    "Total",
+    "",
+    survey.thickness().to_fixed(2),
+    fraction.total(thermal).to_fixed(3),
+    fraction.total(vapor).to_fixed(3),
+  ])
+  unicode.format_table(rows, [:left, :left, :right, :right, :right])
+}
+
+fn profile_table(survey: Survey) -> Text {
+  table = survey.wall.saturation
+  var rows: List<List<Text>> = [
+    ["PROFILES", "Depth", "Temperature", "Vapor", "Saturation", "Humidity"],
+    ["", "mm", "°C", "Pa", "Pa", "%"],
+    air_row("Indoor air", survey.wall.indoor, survey.profile.indoor_vapor, table),
+  ]
+  for index, layer in survey.layers {
+    rows.push([title(survey, index)])
+    rows.push(place_row("inner face", layer, Fraction(0), table))
+    if layer.most_humid_place(table) is some(place) {
+      rows.push(place_row("most humid", layer, place, table))
+    }
+
+    rows.push(place_row("outer face", layer, Fraction(1), table))
+  }
+
+  rows.push(air_row("Outdoor air", survey.wall.outdoor, survey.profile.outdoor_vapor, table))
+  unicode.format_table(rows, [:left, :right, :right, :right, :right, :right])
+}
+
+fn air_row(label: Str, air: Air, vapor: Fraction, table: Table) -> List<Text> {
+  reading_row(label, "", Reading(Fraction.from_figure(air.temperature), vapor, table))
+}
+
+fn place_row(label: Str, layer: LayerSurvey, place: Fraction, table: Table) -> List<Text> {
+  reading = layer.reading_at(place, table)
+  var row = reading_row("   {label}", millimeters(layer, place), reading)
+  if reading.is_saturated() { row.push("WET") }
+  row
+}
+
+fn reading_row(label: Str, depth: Str, reading: Reading) -> List<Text> {
+  [
+    label,
+    depth,
+    reading.temperature.to_fixed(2),
+    reading.vapor.to_fixed(1),
+    reading.saturation.to_fixed(1),
+    reading.humidity().to_fixed(1, :floor),  // A dry place never shows 100.0.
+  ]
+}
 
 fn verdict(survey: Survey) -> Text {
   if not survey.has_condensation() {

@@ -1,5 +1,5 @@
 import ./samples { bare_air, solid, wall_of }
-import ./wall { Air, Layer }
+import ./wall { Air, Layer, Percent }
 
 fn zone_lines(indoor: Air, outdoor: Air, layers: [Layer]) -> List<Text> {
   text = verdict(Survey(wall_of(indoor, outdoor, layers)))
@@ -23,4 +23,43 @@ test "a touch is reported at one depth" {
 test "a layer's name can't control the terminal" {
   layer = Layer { ..solid(300, 0.1, 5), name: "a\u{1b}[2J" }
   expect not write(Survey(wall_of(bare_air(20, 70), bare_air(-10, 80), [layer]))).contains("\u{1b}")
+}
+
+// Returns each line with single spaces between its words.
+fn squeezed(text: Str) -> List<Text> { text.lines().map(line => line.words().list().join(" ")) }
+
+test "the layer table gives each resistance and the totals" {
+  gap = Layer { name: "Cavity", thickness: 50, material: :gap(0.18), vapor: :factor(1) }
+  indoor = Air { temperature: 20, humidity: 50, surface_resistance: 0.13 }
+  outdoor = Air { temperature: 0, humidity: 80, surface_resistance: 0.04 }
+  expect squeezed(layer_table(Survey(wall_of(indoor, outdoor, [solid(100, 0.04, 2), gap]))))[2..]
+    == [
+      "Inner surface 0.130",
+      "1. Solid solid 100.00 2.500 0.200",
+      "2. Cavity gap 50.00 0.180 0.050",
+      "Outer surface 0.040",
+      "Total 150.00 2.850 0.250",
+    ]
+}
+
+fn profile_lines(humidity: Percent) -> List<Text> {
+  squeezed(profile_table(Survey(wall_of(bare_air(20, humidity), bare_air(-10, 80), [
+    solid(300, 0.1, 5),
+  ]))))
+}
+
+test "the profile table shows a wet place between dry faces" {
+  expect profile_lines(70)[2..] == [
+    "Indoor air 20.00 1680.0 2400.0 70.0",
+    "1. Solid",
+    "inner face 0.00 20.00 1680.0 2400.0 70.0",
+    "most humid 200.00 0.00 720.0 600.0 120.0 WET",
+    "outer face 300.00 -10.00 240.0 300.0 80.0",
+    "Outdoor air -10.00 240.0 300.0 80.0",
+  ]
+}
+
+test "only a wet place shows a humidity of 100" {
+  expect profile_lines(55).has("most humid 200.00 0.00 600.0 600.0 100.0 WET")
+  expect profile_lines(54.999).has("most humid 200.00 0.00 600.0 600.0 99.9")
 }

@@ -53,6 +53,9 @@ pub fn Survey.new(wall: Wall) -> Survey {
   Survey { wall, profile, layers }
 }
 
+// In mm.
+pub fn Survey.thickness(self) -> Fraction { @layers[@layers.size - 1].depth.at(Fraction(1)) }
+
 pub fn Survey.has_condensation(self) -> Bool {
   // A wall that's passed as dry has no wet place, and one that isn't passed has one.
   claim result == any layer in @layers {
