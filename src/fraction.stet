@@ -235,6 +235,10 @@ pub fn total(fractions: [Fraction]) -> Fraction {
   Fraction { numerator: sum_of(common.numerators), denominator: common.denominator }
 }
 
+pub fn Fraction.to_float(self) -> F64 {
+  @numerator.divide_to_float(@denominator) else panic("a wall's numbers fit in a float")
+}
+
 // Writes the number with this many decimal places. A number that rounds to zero has no sign.
 pub fn Fraction.to_fixed(self, places: Size, rounding: Round = :half_up) -> Text {
   require places > 0

@@ -1,6 +1,7 @@
 // The report that the designer reads.
 import printf
 import unicode
+import ./charts
 import ./fraction { Fraction }
 import ./profile
 import ./saturation { Table }
@@ -10,7 +11,7 @@ import ./wall { Air }
 
 // The verdict comes last, so that it's still on the screen when the command ends.
 pub fn write(survey: Survey) -> Text {
-  [layer_table(survey), profile_table(survey), verdict(survey)].join("\n")
+  [layer_table(survey), profile_table(survey), charts.draw(survey), verdict(survey)].join("\n")
 }
 
 fn layer_table(survey: Survey) -> Text {

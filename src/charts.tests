@@ -1,0 +1,27 @@
+import ./samples { bare_air, solid, wall_of }
+import ./wall { Layer, Percent }
+
+fn survey_of(humidity: Percent, layers: [Layer]) -> Survey {
+  Survey(wall_of(bare_air(20, humidity), bare_air(-10, 80), layers))
+}
+
+fn cells(strip: Str) -> Text { strip[9..strip.size - 2] }
+
+test "the wet strip covers each zone, even a single place" {
+  layers = [solid(300, 0.1, 5)]
+  expect cells(wet_strip(survey_of(30, layers))).is_blank()
+  expect cells(wet_strip(survey_of(55, layers))) == " ".repeat(42) + "#" + " ".repeat(21)
+  expect cells(wet_strip(survey_of(70, layers))) == " ".repeat(21) + "#".repeat(36) + " ".repeat(7)
+}
+
+test "a layer that's too thin for its number is only a joint" {
+  survey = survey_of(30, [solid(100, 0.1, 5), solid(0.2, 0.1, 5), solid(500, 0.1, 5)])
+  expect cells(layer_strip(survey)) == "----1-----+" + "-".repeat(25) + "3" + "-".repeat(27)
+}
+
+test "any layers can be drawn" (layers: List<Layer>, humidity: Percent) {
+  lines = draw(survey_of(humidity, [solid(1, 1, 1)] + layers.first_items(4)))
+    .lines()
+    .map(line => line.size)
+  expect lines.all(size => size <= 80)
+}
