@@ -8,6 +8,10 @@
 - **What is the saturation pressure between two rows of the table?** We take the straight line
   between them. Beyond the table we don't guess, and reject the wall.
 - **Do surfaces resist vapor?** We take "surface resistances" to be thermal only, as ISO 13788 does.
+- **When is a layer that's entered as a solid really an air gap?** We reject it if its name has only
+  words for a gap, such as "Air gap" or "Ventilated cavity", or if it has still air's values: a
+  conductivity from 0.022 to 0.028, and a mu of at most 1. A gap with another name and other values
+  passes as a solid.
 
 ## Rules that must always hold
 1. Wherever vapor pressure reaches saturation I'm told, even inside a layer whose faces are dry, and

@@ -67,7 +67,7 @@ pub fn Material.new(kind: Kind, conductivity: Positive?, resistance: Positive?) 
   }
 }
 
-fn Layer.meters(self) -> Fraction { Fraction.from_figure(@thickness).over(Fraction(1000)) }
+pub fn Layer.meters(self) -> Fraction { Fraction.from_figure(@thickness).over(Fraction(1000)) }
 
 // In m²K/W.
 pub fn Layer.thermal_resistance(self) -> Fraction {

@@ -1,4 +1,5 @@
 // Reads a wall file. README.md describes its layout.
+import ./air_gaps
 import ./fields { Fields, Mistake, mistake }
 import ./fraction { Figure, Positive, plain }
 import ./saturation { Row, Table, TableError }
@@ -76,12 +77,21 @@ fn parse_layer(kind: Kind, words: [Str]) -> Layer {
   given = Fields.parse(words[name_end..], [:thickness, :conductivity, :resistance, :mu, :sd])
   (conductivity, resistance) = (given.positive(:conductivity), given.positive(:resistance))
   material = Material(kind, conductivity, resistance) catch e { fail mistake(explain_material(e)) }
-  Layer {
+  layer = Layer {
     name: words[..name_end].join(" "),
     thickness: given.required_positive(:thickness),
     material,
     vapor: vapor_resistance(kind, given),
   }
+
+  if air_gaps.clue_to_gap(layer) is some(clue) {
+    fail mistake(
+      "this solid {clue.description}, and an air gap isn't a solid. {why_gaps_differ} "
+        + "Enter it as a gap with its own thermal resistance, as in resistance=0.18"
+    )
+  }
+
+  layer
 }
 
 fn vapor_resistance(kind: Kind, given: Fields) -> VaporResistance {

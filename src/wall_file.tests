@@ -42,6 +42,17 @@ test "a gap with a conductivity is rejected with the reason, even if it has a re
   expect message.contains("radiation and moving air") and message.contains("overstate")
 }
 
+test "a gap that's entered as a solid is rejected with the reason" {
+  gap = "gap Cavity thickness=50mm resistance=0.18"
+  by_name = complaint(gap, "solid Cavity thickness=50mm conductivity=0.28 mu=1")
+  by_values = complaint(gap, "solid Luftschicht thickness=50mm conductivity=0.025 mu=1")
+  expect by_name.starts_with("6: this solid is named like an air gap")
+  expect by_values.starts_with(
+    "6: this solid has the conductivity and vapor resistance of still air"
+  )
+  expect by_name.contains("overstate") and by_values.contains("overstate")
+}
+
 test "mistakes in a layer" {
   expect complaint("resistance=0.18", "")
     == "6: an air gap needs its own thermal resistance, as in resistance=0.18"

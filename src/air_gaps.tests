@@ -1,0 +1,32 @@
+import ./samples { solid }
+
+fn named(name: Str) -> Layer { Layer { ..solid(50, 0.3, 2), name } }
+
+test "a solid that's named like a gap is one" {
+  name = each(
+    "Air",
+    "AIR GAP",
+    "air-space 2",
+    "Unventilated cavity (50mm)",
+    "Still air layer",
+    "Service void",
+  )
+  expect clue_to_gap(named(name)) == :by_name
+}
+
+test "a solid may have such a word in its name" {
+  name =
+    each("Cavity insulation", "Air barrier", "Aircrete", "Wool in the air gap", "Layer 2", "煉瓦")
+  expect clue_to_gap(named(name)) is none
+}
+
+test "a solid with still air's values is a gap, whatever its name" {
+  expect clue_to_gap(solid(50, each(0.022, 0.025, 0.028), 1)) == :by_values
+  expect clue_to_gap(Layer { ..solid(50, 0.025, 1), vapor: :stated(0.01) }) == :by_values
+}
+
+test "foam, wool and a real gap are left alone" {
+  expect clue_to_gap(solid(50, 0.025, 60)) is none
+  expect clue_to_gap(solid(50, 0.03, 1)) is none
+  expect clue_to_gap(Layer { ..named("Air gap"), material: :gap(0.18) }) is none
+}
