@@ -34,3 +34,6 @@
 - Humidity is shown rounded down, so that a dry place never shows 100.0. Other numbers are rounded to
   the nearest. In a wet zone, humidity is shown above 100, as the straight profile gives it.
 - A zone that crosses several layers is listed once for each.
+- A caution never changes the verdict or the exit code. One is given for the first two rows of the
+  table that are over 5 °C apart at the wall's own temperatures, and for each gap whose resistance is
+  at least its thickness divided by 0.028 W/(m·K).

@@ -1,5 +1,5 @@
 // Recognizes an air gap that was entered as if it were solid material.
-import ./fraction { Figure }
+import ./fraction { Figure, Fraction }
 import ./wall { Layer }
 
 // Tables give still air a conductivity in this range, in W/(m·K).
@@ -39,4 +39,11 @@ fn is_gap_name(name: Str) -> Bool {
   words =
     lowered.split_in(not_letter).filter(word => not word.is_empty() and not qualifiers.has(word))
   words.size > 0 and words.all(word => gap_words.has(word))
+}
+
+// A gap's stated resistance may have been worked out from a conductivity by hand. That's only a
+// suspicion, since a thin gap between foils comes close to it.
+pub fn insulates_like_still_air(layer: Layer) -> Bool {
+  by_conduction = layer.meters().over(Fraction.from_figure(highest_air_conductivity))
+  layer.material is :gap(_) and by_conduction.is_at_most(layer.thermal_resistance())
 }

@@ -45,6 +45,33 @@ test "an air gap with a conductivity gets an explanation and no report" with sce
   })
 }
 
+test "doubtful values get a caution, and still a verdict" with scenarios {
+  with_tool(() => {
+    expect not run_command("cavity").stdout.contains("CAUTION")
+    doubtful = cavity.replace("resistance=0.18", "resistance=2").replace("saturation   10", "#")
+    result = run_command("-", input: doubtful)
+    expect result.exit_code == 0
+    expect result.stdout.contains("\nCAUTION: The saturation table jumps from 5 °C to 15 °C.")
+    expect result.stdout.contains("\nCAUTION: 4. Cavity: its resistance is as high as still air's")
+  })
+}
+
+test "the most extreme numbers give a report" with scenarios {
+  (least, most) = ("0.000000001", "9223372036.854775807")
+  (thickness, conductivity) = (each(least, most), each(least, most))
+  with_tool(() => {
+    result = run_command("-", input: """
+      indoor temperature={most} humidity=100% surface-resistance={most}
+      outdoor temperature=-273.15 humidity=0% surface-resistance=0
+      solid A thickness={thickness}mm conductivity={conductivity} mu={most}
+      gap B thickness={least}mm resistance={least} sd={least}m
+      saturation -273.15 {least}
+      saturation {most} {most}
+      """)
+    expect result.exit_code == 1 and result.stderr == ""
+  })
+}
+
 test "air that's beyond the saturation table is rejected" with scenarios {
   with_tool(() => {
     table_range = "the saturation table runs from -10 °C to 20 °C, but it has to cover the"

@@ -1,6 +1,7 @@
 // The report that the designer reads.
 import printf
 import unicode
+import ./cautions
 import ./charts
 import ./fraction { Fraction }
 import ./profile
@@ -11,7 +12,12 @@ import ./wall { Air }
 
 // The verdict comes last, so that it's still on the screen when the command ends.
 pub fn write(survey: Survey) -> Text {
-  [layer_table(survey), profile_table(survey), charts.draw(survey), verdict(survey)].join("\n")
+  [
+    layer_table(survey),
+    profile_table(survey),
+    charts.draw(survey),
+    caution_lines(survey) + verdict(survey),
+  ].join("\n")
 }
 
 fn layer_table(survey: Survey) -> Text {
@@ -90,6 +96,18 @@ fn reading_row(label: Str, depth: Str, reading: Reading) -> List<Text> {
     reading.saturation.to_fixed(1),
     reading.humidity().to_fixed(1, :floor),  // A dry place never shows 100.0.
   ]
+}
+
+fn caution_lines(survey: Survey) -> Text {
+  var text = ""
+  if cautions.about_table(survey.wall) is some(caution) { text.add("CAUTION: {caution}\n") }
+  for index, layer in survey.wall.layers {
+    if cautions.about_layer(layer) is some(caution) {
+      text.add("CAUTION: {title(survey, index)}: {caution}\n")
+    }
+  }
+
+  text
 }
 
 fn verdict(survey: Survey) -> Text {

@@ -1,0 +1,27 @@
+import ./fraction { Positive }
+import ./samples { bare_air, solid, table_of }
+
+fn table_caution(indoor: Figure, outdoor: Figure) -> Text? {
+  about_table(Wall {
+    indoor: bare_air(indoor, 50),
+    outdoor: bare_air(outdoor, 50),
+    layers: [solid(100, 1, 1)],
+    saturation: table_of([(-20, 103), (0, 611), (5, 872), (10, 1227), (20, 2337)]),
+  })
+}
+
+test "rows that are far apart matter only at the wall's own temperatures" {
+  expect table_caution(10, 0) is none
+  expect table_caution(10, -1)?.starts_with("The saturation table jumps from -20 °C to 0 °C.")
+    == true
+  expect table_caution(0, 11)?.starts_with("The saturation table jumps from 10 °C to 20 °C.")
+    == true
+}
+
+fn gap(resistance: Positive) -> Layer { Layer { ..solid(50, 1, 1), material: :gap(resistance) } }
+
+test "a gap's resistance is doubted only if it's as high as still air's" {
+  expect about_layer(gap(2)) is not none
+  expect about_layer(gap(each(0.18, 0.66))) is none
+  expect about_layer(solid(50, 0.02, 60)) is none
+}
