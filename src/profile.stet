@@ -91,6 +91,13 @@ pub fn Profile.new(wall: Wall) -> Profile {
       )
   }
 
+  // No part of the wall is warmer or colder than the air on both sides.
+  claim if succeeds {
+    every stretch in result.temperatures {
+      stretch.stays_between(exactly(wall.indoor.temperature), exactly(wall.outdoor.temperature))
+    }
+  }
+
   indoor_vapor = vapor_pressure(wall.indoor, wall.saturation)
     else fail BeyondTable { side: :indoor }
   outdoor_vapor = vapor_pressure(wall.outdoor, wall.saturation)

@@ -107,11 +107,21 @@ pub spec fn is_steady_flow(ramps: [Ramp], from: Exact, to: Exact, resistances: [
   }
 }
 
+// Neither face goes beyond the two values.
+pub spec fn Ramp.stays_between(self, from: Exact, to: Exact) -> Bool {
+  is_between(@inner(), from, to) and is_between(@outer(), from, to)
+}
+
+pub spec fn is_between(value: Exact, a: Exact, b: Exact) -> Bool {
+  (a.is_at_most(value) and value.is_at_most(b)) or (b.is_at_most(value) and value.is_at_most(a))
+}
+
 // Returns a ramp for each of the resistances, which lie one after another between `from` and `to`.
 pub fn across(from: Fraction, to: Fraction, resistances: [Fraction]) -> List<Ramp> {
   require resistances.all(resistance => resistance.numerator.sign() >= 0)
   require resistances.any(resistance => resistance.numerator.sign() > 0)
   claim is_steady_flow(result, from.exact(), to.exact(), resistances)
+  claim every ramp in result { ramp.stays_between(from.exact(), to.exact()) }
 
   common = fraction.share_denominator(resistances)
   prove every i, weight in common.numerators {
@@ -145,6 +155,7 @@ fn split_by_weights(from: Fraction, to: Fraction, weights: [Integer]) -> List<Ra
   proved require every weight in weights { weight.value() >= 0 }
   proved require any weight in weights { weight.value() > 0 }
   claim result.size == weights.size and connects(result, from.exact(), to.exact())
+  claim every ramp in result { ramp.stays_between(from.exact(), to.exact()) }
   claim every i, ramp in result {
     ramp.scale == result[0].scale
       and ramp.change.value() == to.exact().minus(from.exact()).numerator * weights[i].value()
@@ -162,6 +173,7 @@ fn split_by_weights(from: Fraction, to: Fraction, weights: [Integer]) -> List<Ra
       ramp.scale == scale and ramp.change.value() == rise.numerator.value() * weights[i].value()
     }
 
+    invariant every ramp in ramps { ramp.stays_between(from.exact(), to.exact()) }
     invariant if done > 0 {
       ramps[0].start.value() == first and ramps[done - 1].end() == start.value()
     }
@@ -170,6 +182,22 @@ fn split_by_weights(from: Fraction, to: Fraction, weights: [Integer]) -> List<Ra
 
     change = rise.numerator.mul(weight)
     prove exact_sum(weights[..done + 1]) == exact_sum(weights[..done]) + weight.value()
+    proof parts_are_within_sum(weights, done)
+    proof parts_are_within_sum(weights, done + 1)
+    proof share_is_between(
+      from.exact(),
+      to.exact(),
+      exact_sum(weights[..done]),
+      total.value(),
+      Ramp { start, change, scale }.inner(),
+    )
+    proof share_is_between(
+      from.exact(),
+      to.exact(),
+      exact_sum(weights[..done + 1]),
+      total.value(),
+      Ramp { start, change, scale }.outer(),
+    )
     ramps.push(Ramp { start, change, scale })
     start = start.add(change)
   }
@@ -206,4 +234,24 @@ proof fn weights_keep_proportion(
   factor = rise * a.scale.value()
   multiply_both_sides(x.numerator * denominator, a_weight * x.denominator, factor * y.numerator)
   multiply_both_sides(y.numerator * denominator, b_weight * y.denominator, factor * x.numerator)
+}
+
+proof fn parts_are_within_sum(weights: [Integer], count: Int) {
+  require 0 <= count <= weights.size, every weight in weights { weight.value() >= 0 }
+  claim 0 <= exact_sum(weights[..count]) <= exact_sum(weights)
+
+  prove exact_sum(weights) == exact_sum(weights[..count]) + exact_sum(weights[count..])
+}
+
+// `value` is part / total of the way from one value to the other.
+proof fn share_is_between(from: Exact, to: Exact, part: Int, total: Int, value: Exact) {
+  require from.denominator > 0, to.denominator > 0, 0 <= part <= total
+  require value.numerator
+    == from.numerator * to.denominator * total + to.minus(from).numerator * part
+  require value.denominator == to.minus(from).denominator * total
+  claim is_between(value, from, to)
+
+  rise = to.minus(from).numerator
+  scaling_keeps_order(rise, 0, part * from.denominator)
+  scaling_keeps_order(rise, 0, (total - part) * to.denominator)
 }
