@@ -122,8 +122,6 @@ pub fn smaller(a: Fraction, b: Fraction) -> Fraction {
       x.is_at_most(result.exact()) == (x.is_at_most(a.exact()) and x.is_at_most(b.exact()))
         and result.exact().is_at_most(x) == (a.exact().is_at_most(x) or b.exact().is_at_most(x))
     }
-  } by {
-    order_of_three(a.exact(), b.exact(), x)
   }
 
   if a.is_at_most(b) { a } else { b }
@@ -136,23 +134,16 @@ pub fn larger(a: Fraction, b: Fraction) -> Fraction {
       x.is_at_most(result.exact()) == (x.is_at_most(a.exact()) or x.is_at_most(b.exact()))
         and result.exact().is_at_most(x) == (a.exact().is_at_most(x) and b.exact().is_at_most(x))
     }
-  } by {
-    order_of_three(a.exact(), b.exact(), x)
   }
 
   if a.is_at_most(b) { b } else { a }
 }
 
-// Over one denominator, three fractions compare as their numerators do. So their order is
-// transitive.
+// The order of fractions is transitive, whichever way three of them lie.
 pub proof fn order_of_three(a: Exact, b: Exact, c: Exact) {
   require a.denominator > 0, b.denominator > 0, c.denominator > 0
   claim is_transitive(a, b, c) and is_transitive(a, c, b) and is_transitive(b, a, c)
   claim is_transitive(b, c, a) and is_transitive(c, a, b) and is_transitive(c, b, a)
-
-  scaling_keeps_order(a.numerator * b.denominator, b.numerator * a.denominator, c.denominator)
-  scaling_keeps_order(a.numerator * c.denominator, c.numerator * a.denominator, b.denominator)
-  scaling_keeps_order(b.numerator * c.denominator, c.numerator * b.denominator, a.denominator)
 }
 
 pub spec fn is_transitive(a: Exact, b: Exact, c: Exact) -> Bool {
@@ -187,7 +178,6 @@ pub fn share_denominator(fractions: [Fraction]) -> CommonFractions {
         fractions[i].numerator.value() * (denominator.value() * fraction.denominator.value())
           == numerators[i].value() * fractions[i].denominator.value()
       } by {
-        prove is_rewritten(fractions[i], before[i], denominator)
         multiply_both_sides(
           fractions[i].numerator.value() * denominator.value(),
           before[i].value() * fractions[i].denominator.value(),

@@ -38,12 +38,6 @@ pub fn Ramp.level(value: Fraction) -> Ramp {
           and x.is_at_most(result.exact_at(place)) == x.is_at_most(value.exact())
       }
     }
-  } by {
-    scaling_keeps_order(
-      value.numerator.value() * x.denominator,
-      x.numerator * value.denominator.value(),
-      place.denominator,
-    )
   }
 
   Ramp { start: value.numerator, change: Integer.from_int(0), scale: value.denominator }
@@ -124,12 +118,6 @@ pub fn across(from: Fraction, to: Fraction, resistances: [Fraction]) -> List<Ram
   claim every ramp in result { ramp.stays_between(from.exact(), to.exact()) }
 
   common = fraction.share_denominator(resistances)
-  prove every i, weight in common.numerators {
-    weight.value() >= 0 and (weight.value() > 0) == (resistances[i].numerator.value() > 0)
-  } by {
-    prove fraction.is_rewritten(resistances[i], weight, common.denominator)
-  }
-
   ramps = split_by_weights(from, to, common.numerators)
   prove every i in 0..ramps.size {
     every j in 0..ramps.size {
@@ -181,9 +169,6 @@ fn split_by_weights(from: Fraction, to: Fraction, weights: [Integer]) -> List<Ra
     invariant every i in 1..done { ramps[i - 1].end() == ramps[i].start.value() }
 
     change = rise.numerator.mul(weight)
-    prove exact_sum(weights[..done + 1]) == exact_sum(weights[..done]) + weight.value()
-    proof parts_are_within_sum(weights, done)
-    proof parts_are_within_sum(weights, done + 1)
     proof share_is_between(
       from.exact(),
       to.exact(),
@@ -203,7 +188,6 @@ fn split_by_weights(from: Fraction, to: Fraction, weights: [Integer]) -> List<Ra
   }
 
   prove ramps[0].inner().equals(from.exact())
-  prove exact_sum(weights[..weights.size]) == total.value()
   prove start.value() == first + rise.numerator.value() * total.value()
   prove start.value() == to.numerator.value() * from.denominator.value() * total.value()
   prove ramps[ramps.size - 1].outer()
@@ -232,15 +216,12 @@ proof fn weights_keep_proportion(
 
   (x, y) = (a_resistance.exact(), b_resistance.exact())
   factor = rise * a.scale.value()
+
+  // A weight is its resistance times the common denominator.
   multiply_both_sides(x.numerator * denominator, a_weight * x.denominator, factor * y.numerator)
+
+  // So is the other one.
   multiply_both_sides(y.numerator * denominator, b_weight * y.denominator, factor * x.numerator)
-}
-
-proof fn parts_are_within_sum(weights: [Integer], count: Int) {
-  require 0 <= count <= weights.size, every weight in weights { weight.value() >= 0 }
-  claim 0 <= exact_sum(weights[..count]) <= exact_sum(weights)
-
-  prove exact_sum(weights) == exact_sum(weights[..count]) + exact_sum(weights[count..])
 }
 
 // `value` is part / total of the way from one value to the other.
@@ -252,6 +233,10 @@ proof fn share_is_between(from: Exact, to: Exact, part: Int, total: Int, value: 
   claim is_between(value, from, to)
 
   rise = to.minus(from).numerator
+
+  // The step from `from` to the value has the sign of the whole rise.
   scaling_keeps_order(rise, 0, part * from.denominator)
+
+  // So has the step from the value to `to`.
   scaling_keeps_order(rise, 0, (total - part) * to.denominator)
 }

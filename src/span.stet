@@ -67,8 +67,6 @@ fn between(from: Fraction, to: Fraction) -> Span? {
   claim every place: Exact {
     is_in(place, result)
       == (place.denominator > 0 and from.exact().is_at_most(place) and place.is_at_most(to.exact()))
-  } by {
-    if place.denominator > 0 { fraction.order_of_three(from.exact(), place, to.exact()) }
   }
 
   if from.is_at_most(to) { Span { from, to } } else { none }
@@ -80,7 +78,10 @@ pub fn Span.join(self, other: Span) -> Span? {
     every place: Exact { both.has(place) == (@has(place) or other.has(place)) }
   } by {
     if place.denominator > 0 {
+      // A place that's past the end of one span has reached the start of the other.
       fraction.order_of_three(other.from.exact(), @to.exact(), place)
+
+      // The same holds the other way around.
       fraction.order_of_three(@from.exact(), other.to.exact(), place)
     }
   }
