@@ -52,13 +52,53 @@ pub fn Segment.pressure_at(self, temperature: Fraction) -> Fraction? {
   temperature.minus(lowest).times(@slope()).plus(Fraction.from_figure(@colder.pressure))
 }
 
+pub spec fn Table.has_row(self, row: Row) -> Bool {
+  any segment in @segments { segment.colder == row or segment.warmer == row }
+}
+
+// The two rows give different temperatures, and pressure doesn't fall from the colder to the other.
+pub spec fn are_consistent(a: Row, b: Row) -> Bool {
+  (a.temperature < b.temperature and a.pressure <= b.pressure)
+    or (b.temperature < a.temperature and b.pressure <= a.pressure)
+}
+
+pub spec fn are_all_consistent(rows: [Row]) -> Bool {
+  every i in 0..rows.size {
+    every j in 0..i { are_consistent(rows[j], rows[i]) }
+  }
+}
+
 // The rows may come in any order.
 pub fn Table.new(rows: [Row]) -> Table {
+  claim succeeds == (rows.size >= 2 and are_all_consistent(rows))
+
+  // The segments end at the designer's rows, all of them and no others.
+  claim if succeeds {
+    every row: Row { result.has_row(row) == rows.has(row) }
+  }
+
+  // No segment passes over a row.
+  claim if succeeds {
+    every segment in result.segments {
+      every row in rows {
+        not (segment.colder.temperature < row.temperature < segment.warmer.temperature)
+      }
+    }
+  }
+
   if rows.size < 2 { fail TableError.too_few_rows }
 
   sorted = rows.sorted_by(row => row.temperature)
+  prove are_all_consistent(sorted) == are_all_consistent(rows)
   var segments = List<Segment>()
   for i in 1..sorted.size {
+    invariant segments.size == i - 1
+    invariant every k, segment in segments {
+      segment.colder == sorted[k] and segment.warmer == sorted[k + 1]
+    }
+
+    invariant are_all_consistent(sorted[..i])
+
     (colder, warmer) = (sorted[i - 1], sorted[i])
     if colder.temperature == warmer.temperature { fail TableError.repeated(colder.temperature) }
     if colder.pressure > warmer.pressure { fail TableError.falls(colder, warmer) }
