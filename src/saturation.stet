@@ -114,9 +114,13 @@ pub fn Table.highest_temperature(self) -> Figure {
   @segments[@segments.size - 1].warmer.temperature
 }
 
+pub spec fn Table.covers(self, temperature: Exact) -> Bool {
+  any segment in @segments { segment.covers(temperature) }
+}
+
 // Returns none for a temperature that's beyond the table, which is never extrapolated.
 pub fn Table.pressure_at(self, temperature: Fraction) -> Fraction? {
-  claim (result is not none) == any segment in @segments { segment.covers(temperature.exact()) }
+  claim (result is not none) == @covers(temperature.exact())
   claim if result is some(pressure) {
     any segment in @segments {
       segment.covers(temperature.exact())
@@ -124,9 +128,87 @@ pub fn Table.pressure_at(self, temperature: Fraction) -> Fraction? {
     }
   }
 
+  // It doesn't matter which segment gives it.
+  claim if result is some(pressure) {
+    pressure.numerator.value() > 0 and every segment in @segments {
+      if segment.covers(temperature.exact()) {
+        pressure.exact().equals(segment.line_at(temperature.exact()))
+      }
+    }
+  }
+
   for segment in @segments {
-    if segment.pressure_at(temperature) is some(pressure) { return pressure }
+    if segment.pressure_at(temperature) is some(pressure) {
+      proof line_is_positive(segment, temperature.exact())
+      prove every other in @segments {
+        if other.covers(temperature.exact()) {
+          pressure.exact().equals(other.line_at(temperature.exact()))
+        }
+      } by {
+        segments_agree(self, segment, other, temperature.exact())
+      }
+
+      return pressure
+    }
   }
 
   none
+}
+
+// The table covers each temperature from its coldest row to its warmest, and no other.
+pub proof fn covers_its_range(table: Table, temperature: Exact) {
+  require temperature.denominator > 0
+  claim table.covers(temperature)
+    == (exactly(table.lowest_temperature()).is_at_most(temperature)
+      and temperature.is_at_most(exactly(table.highest_temperature())))
+
+  segments_ascend(table)
+  covers_up_to(table, table.segments.size - 1, temperature)
+}
+
+proof fn covers_up_to(table: Table, last: Int, temperature: Exact) {
+  require 0 <= last < table.segments.size
+  claim if exactly(table.segments[0].colder.temperature).is_at_most(temperature)
+      and temperature.is_at_most(exactly(table.segments[last].warmer.temperature)) {
+    table.covers(temperature)
+  }
+
+  if last > 0 { covers_up_to(table, last - 1, temperature) }
+}
+
+proof fn segments_ascend(table: Table) {
+  claim every j, later in table.segments {
+    every i in 0..j {
+      table.segments[i].warmer.temperature <= later.colder.temperature
+    }
+  }
+}
+
+// A segment's line goes through both its rows.
+pub proof fn line_meets_rows(segment: Segment, temperature: Exact) {
+  require temperature.denominator > 0
+  claim every row in [segment.colder, segment.warmer] {
+    if temperature.equals(exactly(row.temperature)) {
+      segment.line_at(temperature).equals(exactly(row.pressure))
+    }
+  }
+}
+
+// Between its rows, a segment's pressure is at least the colder one's, and so above zero.
+pub proof fn line_is_positive(segment: Segment, temperature: Exact) {
+  require temperature.denominator > 0, segment.covers(temperature)
+  claim exactly(segment.colder.pressure).is_at_most(segment.line_at(temperature))
+  claim segment.line_at(temperature).numerator > 0 and segment.line_at(temperature).denominator > 0
+}
+
+// A temperature has one saturation pressure, even at a row that two segments share.
+pub proof fn segments_agree(table: Table, a: Segment, b: Segment, temperature: Exact) {
+  require temperature.denominator > 0, table.segments.has(a), table.segments.has(b)
+  require a.covers(temperature), b.covers(temperature)
+  claim a.line_at(temperature).equals(b.line_at(temperature))
+
+  segments_ascend(table)
+  prove a == b or a.warmer == b.colder or b.warmer == a.colder
+  line_meets_rows(a, temperature)
+  line_meets_rows(b, temperature)
 }
