@@ -5,13 +5,9 @@
 // straight, and so each segment is solved exactly. Nothing is sampled.
 import ./fraction { Exact, Fraction, whole }
 import ./profile { LayerProfile }
-import ./ramp { Ramp }
+import ./ramp { Ramp, is_in_layer }
 import ./saturation { Segment, Table }
 import ./span { Span, is_in }
-
-pub spec fn is_in_layer(place: Exact) -> Bool {
-  0 <= place.numerator <= place.denominator and place.denominator > 0
-}
 
 pub spec fn is_saturated(layer: LayerProfile, segment: Segment, place: Exact) -> Bool {
   temperature = layer.temperature.exact_at(place)
@@ -66,9 +62,14 @@ fn wet_span(layer: LayerProfile, segment: Segment) -> Span? {
 
 // Returns the places where the layer's temperature enters or leaves a segment of the table.
 pub fn bends(temperature: Ramp, table: Table) -> List<Fraction> {
+  claim every place in result { is_in_layer(place.exact()) }
+
   var places = List<Fraction>()
   for segment in table.segments {
-    if covered_span(temperature, segment) is some(span) { places.extend([span.from, span.to]) }
+    if covered_span(temperature, segment) is some(span) {
+      prove span.has(span.from.exact()) and span.has(span.to.exact())
+      places.extend([span.from, span.to])
+    }
   }
 
   places

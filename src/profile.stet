@@ -1,6 +1,6 @@
 // The steady-state profiles of temperature and vapor pressure through a wall.
 import ./fraction { Exact, Fraction, exactly, whole }
-import ./ramp { Ramp }
+import ./ramp { Ramp, is_in_layer }
 import ./saturation
 import ./wall { Air, Wall }
 
@@ -35,7 +35,14 @@ pub spec fn is_vapor_pressure(pressure: Exact, air: Air, table: saturation.Table
 }
 
 pub spec fn is_in_table(air: Air, table: saturation.Table) -> Bool {
-  any segment in table.segments { segment.covers(exactly(air.temperature)) }
+  table.covers(exactly(air.temperature))
+}
+
+// The table has a saturation pressure for each place in the layer.
+pub spec fn is_covered(temperature: Ramp, table: saturation.Table) -> Bool {
+  every place: Exact {
+    if is_in_layer(place) { table.covers(temperature.exact_at(place)) }
+  }
 }
 
 // Returns none if the table doesn't reach the air's temperature.
@@ -98,6 +105,11 @@ pub fn Profile.new(wall: Wall) -> Profile {
     }
   }
 
+  // So no place can pass as dry just because the table has nothing to say about it.
+  claim if succeeds {
+    every stretch in result.temperatures { is_covered(stretch, wall.saturation) }
+  }
+
   indoor_vapor = vapor_pressure(wall.indoor, wall.saturation)
     else fail BeyondTable { side: :indoor }
   outdoor_vapor = vapor_pressure(wall.outdoor, wall.saturation)
@@ -109,5 +121,41 @@ pub fn Profile.new(wall: Wall) -> Profile {
     thermal_resistances(wall),
   )
 
+  prove every stretch in temperatures { is_covered(stretch, wall.saturation) } by {
+    covered_between(
+      stretch,
+      exactly(wall.indoor.temperature),
+      exactly(wall.outdoor.temperature),
+      wall.saturation,
+    )
+  }
+
   Profile { indoor_vapor, outdoor_vapor, temperatures, vapors }
+}
+
+// The table has no holes, so it covers all that lies between two temperatures that it covers.
+proof fn covered_between(stretch: Ramp, from: Exact, to: Exact, table: saturation.Table) {
+  require from.denominator > 0, to.denominator > 0, table.covers(from), table.covers(to)
+  require stretch.stays_between(from, to)
+  claim is_covered(stretch, table)
+
+  (lowest, highest) = (exactly(table.lowest_temperature()), exactly(table.highest_temperature()))
+  saturation.covers_its_range(table, from)
+  saturation.covers_its_range(table, to)
+  prove every face in [stretch.inner(), stretch.outer()] {
+    lowest.is_at_most(face) and face.is_at_most(highest)
+  } by {
+    fraction.order_of_three(lowest, from, face)
+    fraction.order_of_three(lowest, to, face)
+    fraction.order_of_three(highest, from, face)
+    fraction.order_of_three(highest, to, face)
+  }
+
+  prove every place: Exact {
+    if is_in_layer(place) { table.covers(stretch.exact_at(place)) }
+  } by {
+    ramp.faces_bound_ramp(stretch, lowest, place)
+    ramp.faces_bound_ramp(stretch, highest, place)
+    saturation.covers_its_range(table, stretch.exact_at(place))
+  }
 }

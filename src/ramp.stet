@@ -6,6 +6,10 @@ import ./fraction { Exact, Fraction, exact_sum, whole }
 // value there is (start + change * place) / scale.
 pub data Ramp { start: Integer, change: Integer, scale: Integer } where scale.sign() > 0
 
+pub spec fn is_in_layer(place: Exact) -> Bool {
+  0 <= place.numerator <= place.denominator and place.denominator > 0
+}
+
 pub spec fn Ramp.exact_at(self, place: Exact) -> Exact {
   Exact {
     numerator: @start.value() * place.denominator + @change.value() * place.numerator,
@@ -239,4 +243,24 @@ proof fn share_is_between(from: Exact, to: Exact, part: Int, total: Int, value: 
 
   // So has the step from the value to `to`.
   scaling_keeps_order(rise, 0, (total - part) * to.denominator)
+}
+
+// A bound that holds at both faces of a layer holds at each place between them.
+pub proof fn faces_bound_ramp(ramp: Ramp, bound: Exact, place: Exact) {
+  require bound.denominator > 0, is_in_layer(place)
+  claim if bound.is_at_most(ramp.inner()) and bound.is_at_most(ramp.outer()) {
+    bound.is_at_most(ramp.exact_at(place))
+  }
+
+  claim if ramp.inner().is_at_most(bound) and ramp.outer().is_at_most(bound) {
+    ramp.exact_at(place).is_at_most(bound)
+  }
+
+  level = bound.numerator * ramp.scale.value()
+  scaling_keeps_order(
+    ramp.start.value() * bound.denominator,
+    level,
+    place.denominator - place.numerator,
+  )
+  scaling_keeps_order(ramp.end() * bound.denominator, level, place.numerator)
 }

@@ -4,7 +4,8 @@ import unicode
 import ./cautions
 import ./charts
 import ./fraction { Fraction }
-import ./profile
+import ./profile { is_covered, is_in_table }
+import ./ramp { is_in_layer }
 import ./saturation { Table }
 import ./span { Span }
 import ./survey { LayerSurvey, Reading, Survey }
@@ -77,10 +78,14 @@ fn profile_table(survey: Survey) -> Text {
 }
 
 fn air_row(label: Str, air: Air, vapor: Fraction, table: Table) -> List<Text> {
+  proved require is_in_table(air, table)
+
   reading_row(label, "", Reading(Fraction.from_figure(air.temperature), vapor, table))
 }
 
 fn place_row(label: Str, layer: LayerSurvey, place: Fraction, table: Table) -> List<Text> {
+  proved require is_covered(layer.profile.temperature, table) and is_in_layer(place.exact())
+
   reading = layer.reading_at(place, table)
   var row = reading_row("   {label}", millimeters(layer, place), reading)
   if reading.is_saturated() { row.push("WET") }

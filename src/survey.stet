@@ -1,8 +1,8 @@
 // All that's known about a wall: its profiles, where it's wet, and the values at any place in it.
 import ./condensation { is_saturated }
 import ./fraction { Exact, Fraction }
-import ./profile { LayerProfile, Profile }
-import ./ramp { Ramp }
+import ./profile { LayerProfile, Profile, is_covered, is_in_table }
+import ./ramp { Ramp, is_in_layer }
 import ./saturation { Table }
 import ./span { Span }
 import ./wall { Wall }
@@ -20,6 +20,8 @@ pub type Survey {
 }
   claim @layers.size == @wall.layers.size
   claim every layer in @layers { layer.has_right_zones(@wall.saturation) }
+  claim is_in_table(@wall.indoor, @wall.saturation) and is_in_table(@wall.outdoor, @wall.saturation)
+  claim every layer in @layers { is_covered(layer.profile.temperature, @wall.saturation) }
 
 // Temperature is in °C, and the pressures are in Pa.
 pub data Reading { temperature: Fraction, vapor: Fraction, saturation: Fraction }
@@ -36,6 +38,8 @@ pub spec fn LayerSurvey.is_wet_at(self, place: Exact, table: Table) -> Bool {
 }
 
 pub fn Survey.new(wall: Wall) -> Survey {
+  claim succeeds
+    == (is_in_table(wall.indoor, wall.saturation) and is_in_table(wall.outdoor, wall.saturation))
   claim if succeeds { result.wall == wall and result.profile == Profile(wall) }
   claim if succeeds {
     every i, layer in result.layers { layer.profile == result.profile.layer(i) }
@@ -72,8 +76,9 @@ pub fn Survey.has_condensation(self) -> Bool {
   false
 }
 
-// The temperature has to be in the table, as any between the indoor and the outdoor one is.
 pub fn Reading.new(temperature: Fraction, vapor: Fraction, table: Table) -> Reading {
+  proved require table.covers(temperature.exact())
+
   saturation = table.pressure_at(temperature) else panic("the table covers the whole wall")
   Reading { temperature, vapor, saturation }
 }
@@ -84,11 +89,16 @@ pub fn Reading.is_saturated(self) -> Bool { @saturation.is_at_most(@vapor) }
 pub fn Reading.humidity(self) -> Fraction { @vapor.times(Fraction(100)).over(@saturation) }
 
 pub fn LayerSurvey.reading_at(self, place: Fraction, table: Table) -> Reading {
+  proved require is_covered(@profile.temperature, table) and is_in_layer(place.exact())
+
   Reading(@profile.temperature.at(place), @profile.vapor.at(place), table)
 }
 
 // Returns none unless some place inside the layer is more humid than both its faces.
 pub fn LayerSurvey.most_humid_place(self, table: Table) -> Fraction? {
+  proved require is_covered(@profile.temperature, table)
+  claim if result is some(place) { is_in_layer(place.exact()) }
+
   var highest = fraction.larger(
     @reading_at(Fraction(0), table).humidity(),
     @reading_at(Fraction(1), table).humidity(),
