@@ -6,7 +6,7 @@ import big { Integer }
 pub type Figure = Decimal(9)
 pub type Positive = Figure where it > 0
 
-const figure_scale = 1_000_000_000
+pub const figure_scale = 1_000_000_000
 
 pub fn plain(figure: Figure) -> Text { figure.text().without_trailing_zeros() }
 

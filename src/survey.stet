@@ -1,5 +1,6 @@
 // All that's known about a wall: its profiles, where it's wet, and the values at any place in it.
 import ./condensation { is_saturated }
+import ./depth { exact_depth, is_depth_across, total_thickness }
 import ./fraction { Exact, Fraction }
 import ./profile { LayerProfile, Profile, is_covered, is_in_table }
 import ./ramp { Ramp, is_in_layer }
@@ -19,6 +20,9 @@ pub type Survey {
   pub readonly layers: List<LayerSurvey>,
 }
   claim @layers.size == @wall.layers.size
+  claim every i, layer in @layers {
+    is_depth_across(layer.depth, @wall.layers[..i], @wall.layers[i])
+  }
   claim every layer in @layers { layer.has_right_zones(@wall.saturation) }
   claim is_in_table(@wall.indoor, @wall.saturation) and is_in_table(@wall.outdoor, @wall.saturation)
   claim every layer in @layers { is_covered(layer.profile.temperature, @wall.saturation) }
@@ -42,23 +46,47 @@ pub fn Survey.new(wall: Wall) -> Survey {
     == (is_in_table(wall.indoor, wall.saturation) and is_in_table(wall.outdoor, wall.saturation))
   claim if succeeds { result.wall == wall and result.profile == Profile(wall) }
   claim if succeeds {
-    every i, layer in result.layers { layer.profile == result.profile.layer(i) }
+    every i, layer in result.layers {
+      // The first temperature ramp is the inner surface's.
+      layer.profile.temperature == result.profile.temperatures[i + 1]
+        and layer.profile.vapor == result.profile.vapors[i]
+    }
   }
 
   profile = Profile(wall)
-  thicknesses = wall.layers.map(layer => Fraction.from_figure(layer.thickness))
-  depths = ramp.across(Fraction(0), fraction.total(thicknesses), thicknesses)
+  depths = depth.across(wall.layers)
   var layers = List<LayerSurvey>()
-  for i, depth in depths {
+  for i, ramp in depths {
     zones = condensation.wet_spans(profile.layer(i), wall.saturation)
-    layers.push(LayerSurvey { depth, profile: profile.layer(i), zones })
+    layers.push(LayerSurvey { depth: ramp, profile: profile.layer(i), zones })
   }
 
   Survey { wall, profile, layers }
 }
 
 // In mm.
-pub fn Survey.thickness(self) -> Fraction { @layers[@layers.size - 1].depth.at(Fraction(1)) }
+pub fn Survey.thickness(self) -> Fraction {
+  claim result.exact() == total_thickness(@wall.layers)
+
+  @layers[@layers.size - 1].depth.at(Fraction(1))
+}
+
+// A place is wet exactly when its depth in mm is between the depths of a zone's ends.
+pub proof fn zones_hold_in_millimeters(survey: Survey, index: Size, place: Exact) {
+  require index < survey.layers.size, is_in_layer(place)
+
+  layer = survey.layers[index]
+  (earlier, own) = (survey.wall.layers[..index], survey.wall.layers[index])
+  claim layer.is_wet_at(place, survey.wall.saturation) == any zone in layer.zones {
+    depth.reaches(layer.depth, zone, exact_depth(earlier, own, place))
+  }
+
+  prove every zone in layer.zones {
+    zone.has(place) == depth.reaches(layer.depth, zone, exact_depth(earlier, own, place))
+  } by {
+    depth.span_keeps_its_places(layer.depth, earlier, own, zone, place)
+  }
+}
 
 pub fn Survey.has_condensation(self) -> Bool {
   // A wall that's passed as dry has no wet place, and one that isn't passed has one.
