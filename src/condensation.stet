@@ -6,7 +6,7 @@
 import ./fraction { Exact, Fraction, whole }
 import ./profile { LayerProfile }
 import ./ramp { Ramp, is_in_layer }
-import ./saturation { Segment, Table }
+import ./saturation { Segment, Table, line_is_positive, table_follows_segment }
 import ./span { Span, is_in }
 
 pub spec fn is_saturated(layer: LayerProfile, segment: Segment, place: Exact) -> Bool {
@@ -14,6 +14,11 @@ pub spec fn is_saturated(layer: LayerProfile, segment: Segment, place: Exact) ->
   is_in_layer(place)
     and segment.covers(temperature)
     and segment.line_at(temperature).is_at_most(layer.vapor.exact_at(place))
+}
+
+// What the table gives for the temperature at this place.
+pub spec fn saturation_at(layer: LayerProfile, table: Table, place: Exact) -> Exact {
+  table.exact_pressure(layer.temperature.exact_at(place))
 }
 
 // Returns the stretches where vapor pressure reaches saturation, from the inner face outward.
@@ -86,4 +91,27 @@ fn covered_span(temperature: Ramp, segment: Segment) -> Span? {
   Span.whole_layer()
     .where_at_most(Ramp.level(lowest), temperature)
     ?.where_at_most(temperature, Ramp.level(highest))
+}
+
+// Looking up a place's temperature in the table tells the same as solving each segment.
+pub proof fn lookup_agrees_with_segments(layer: LayerProfile, table: Table, place: Exact) {
+  require is_in_layer(place), table.covers(layer.temperature.exact_at(place))
+
+  (pressure, vapor) = (saturation_at(layer, table, place), layer.vapor.exact_at(place))
+  claim pressure.numerator > 0 and pressure.denominator > 0
+  claim pressure.is_at_most(vapor)
+    == any segment in table.segments { is_saturated(layer, segment, place) }
+
+  temperature = layer.temperature.exact_at(place)
+  prove every segment in table.segments {
+    if segment.covers(temperature) {
+      pressure.numerator > 0
+        and pressure.denominator > 0
+        and pressure.is_at_most(vapor) == is_saturated(layer, segment, place)
+    }
+  } by {
+    table_follows_segment(table, segment, temperature)
+    line_is_positive(segment, temperature)
+    fraction.order_of_three(pressure, segment.line_at(temperature), vapor)
+  }
 }

@@ -83,8 +83,13 @@ fn air_row(label: Str, air: Air, vapor: Fraction, table: Table) -> List<Text> {
   reading_row(label, "", Reading(Fraction.from_figure(air.temperature), vapor, table))
 }
 
+// The mark comes after a row's label and its five numbers.
+spec fn is_marked_wet(row: [Text]) -> Bool { row.size == 7 and row[6] == "WET" }
+
 fn place_row(label: Str, layer: LayerSurvey, place: Fraction, table: Table) -> List<Text> {
   proved require is_covered(layer.profile.temperature, table) and is_in_layer(place.exact())
+  proved require layer.has_right_zones(table)
+  claim is_marked_wet(result) == any zone in layer.zones { zone.has(place.exact()) }
 
   reading = layer.reading_at(place, table)
   var row = reading_row("   {label}", millimeters(layer, place), reading)

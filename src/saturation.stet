@@ -118,6 +118,13 @@ pub spec fn Table.covers(self, temperature: Exact) -> Bool {
   any segment in @segments { segment.covers(temperature) }
 }
 
+// It means nothing for a temperature that the table doesn't cover.
+pub spec fn Table.exact_pressure(self, temperature: Exact) -> Exact {
+  (@segments.first_where(segment => segment.covers(temperature)) else @segments[0]).line_at(
+    temperature
+  )
+}
+
 // Returns none for a temperature that's beyond the table, which is never extrapolated.
 pub fn Table.pressure_at(self, temperature: Fraction) -> Fraction? {
   claim (result is not none) == @covers(temperature.exact())
@@ -128,28 +135,10 @@ pub fn Table.pressure_at(self, temperature: Fraction) -> Fraction? {
     }
   }
 
-  // It doesn't matter which segment gives it.
-  claim if result is some(pressure) {
-    pressure.numerator.value() > 0 and every segment in @segments {
-      if segment.covers(temperature.exact()) {
-        pressure.exact().equals(segment.line_at(temperature.exact()))
-      }
-    }
-  }
+  claim if result is some(pressure) { pressure.exact() == @exact_pressure(temperature.exact()) }
 
   for segment in @segments {
-    if segment.pressure_at(temperature) is some(pressure) {
-      proof line_is_positive(segment, temperature.exact())
-      prove every other in @segments {
-        if other.covers(temperature.exact()) {
-          pressure.exact().equals(other.line_at(temperature.exact()))
-        }
-      } by {
-        segments_agree(self, segment, other, temperature.exact())
-      }
-
-      return pressure
-    }
+    if segment.pressure_at(temperature) is some(pressure) { return pressure }
   }
 
   none
@@ -202,7 +191,7 @@ pub proof fn line_is_positive(segment: Segment, temperature: Exact) {
 }
 
 // A temperature has one saturation pressure, even at a row that two segments share.
-pub proof fn segments_agree(table: Table, a: Segment, b: Segment, temperature: Exact) {
+proof fn segments_agree(table: Table, a: Segment, b: Segment, temperature: Exact) {
   require temperature.denominator > 0, table.segments.has(a), table.segments.has(b)
   require a.covers(temperature), b.covers(temperature)
   claim a.line_at(temperature).equals(b.line_at(temperature))
@@ -211,4 +200,17 @@ pub proof fn segments_agree(table: Table, a: Segment, b: Segment, temperature: E
   prove a == b or a.warmer == b.colder or b.warmer == a.colder
   line_meets_rows(a, temperature)
   line_meets_rows(b, temperature)
+}
+
+// So any segment that covers a temperature gives the table's pressure for it.
+pub proof fn table_follows_segment(table: Table, segment: Segment, temperature: Exact) {
+  require temperature.denominator > 0, table.segments.has(segment), segment.covers(temperature)
+
+  pressure = table.exact_pressure(temperature)
+  claim pressure.equals(segment.line_at(temperature))
+  claim pressure.numerator > 0 and pressure.denominator > 0
+
+  first = table.segments.first_where(each => each.covers(temperature)) else segment
+  line_is_positive(first, temperature)
+  segments_agree(table, first, segment, temperature)
 }

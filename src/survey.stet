@@ -1,7 +1,7 @@
 // All that's known about a wall: its profiles, where it's wet, and the values at any place in it.
-import ./condensation { is_saturated }
+import ./condensation { is_saturated, saturation_at }
 import ./depth { exact_depth, is_depth_across, total_thickness }
-import ./fraction { Exact, Fraction }
+import ./fraction { Exact, Fraction, whole }
 import ./profile { LayerProfile, Profile, is_covered, is_in_table }
 import ./ramp { Ramp, is_in_layer }
 import ./saturation { Table }
@@ -106,6 +106,8 @@ pub fn Survey.has_condensation(self) -> Bool {
 
 pub fn Reading.new(temperature: Fraction, vapor: Fraction, table: Table) -> Reading {
   proved require table.covers(temperature.exact())
+  claim result.temperature == temperature and result.vapor == vapor
+  claim result.saturation.exact() == table.exact_pressure(temperature.exact())
 
   saturation = table.pressure_at(temperature) else panic("the table covers the whole wall")
   Reading { temperature, vapor, saturation }
@@ -114,11 +116,21 @@ pub fn Reading.new(temperature: Fraction, vapor: Fraction, table: Table) -> Read
 pub fn Reading.is_saturated(self) -> Bool { @saturation.is_at_most(@vapor) }
 
 // In percent. It's over 100 where the profile is above saturation.
-pub fn Reading.humidity(self) -> Fraction { @vapor.times(Fraction(100)).over(@saturation) }
+pub fn Reading.humidity(self) -> Fraction {
+  claim result.exact() == @vapor.exact().times(whole(100)).over(@saturation.exact())
+  claim whole(100).is_at_most(result.exact()) == @is_saturated()
+
+  @vapor.times(Fraction(100)).over(@saturation)
+}
 
 pub fn LayerSurvey.reading_at(self, place: Fraction, table: Table) -> Reading {
   proved require is_covered(@profile.temperature, table) and is_in_layer(place.exact())
+  claim result.temperature.exact() == @profile.temperature.exact_at(place.exact())
+  claim result.vapor.exact() == @profile.vapor.exact_at(place.exact())
+  claim result.saturation.exact() == saturation_at(@profile, table, place.exact())
+  claim result.is_saturated() == @is_wet_at(place.exact(), table)
 
+  proof condensation.lookup_agrees_with_segments(@profile, table, place.exact())
   Reading(@profile.temperature.at(place), @profile.vapor.at(place), table)
 }
 
