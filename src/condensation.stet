@@ -65,12 +65,54 @@ fn wet_span(layer: LayerProfile, segment: Segment) -> Span? {
   covered_span(layer.temperature, segment)?.where_at_most(saturation, layer.vapor)
 }
 
+// The two ends have the place between them, and both their temperatures are in the segment.
+pub spec fn are_around(
+  from: Exact,
+  to: Exact,
+  temperature: Ramp,
+  segment: Segment,
+  place: Exact,
+) -> Bool {
+  from.is_at_most(place)
+    and place.is_at_most(to)
+    and segment.covers(temperature.exact_at(from))
+    and segment.covers(temperature.exact_at(to))
+}
+
+pub spec fn is_bracketed(
+  ends: [Fraction],
+  temperature: Ramp,
+  segment: Segment,
+  place: Exact,
+) -> Bool {
+  any from in ends {
+    any to in ends {
+      are_around(from.exact(), to.exact(), temperature, segment, place)
+    }
+  }
+}
+
+// Each segment's stretch of the layer has both its ends in the list.
+pub spec fn brackets_layer(ends: [Fraction], temperature: Ramp, segments: [Segment]) -> Bool {
+  every segment in segments {
+    every place: Exact {
+      if is_in_layer(place) and segment.covers(temperature.exact_at(place)) {
+        is_bracketed(ends, temperature, segment, place)
+      }
+    }
+  }
+}
+
 // Returns the places where the layer's temperature enters or leaves a segment of the table.
 pub fn bends(temperature: Ramp, table: Table) -> List<Fraction> {
   claim every place in result { is_in_layer(place.exact()) }
+  claim brackets_layer(result, temperature, table.segments)
 
   var places = List<Fraction>()
-  for segment in table.segments {
+  for done, segment in table.segments {
+    invariant every place in places { is_in_layer(place.exact()) }
+    invariant brackets_layer(places, temperature, table.segments[..done])
+
     if covered_span(temperature, segment) is some(span) {
       prove span.has(span.from.exact()) and span.has(span.to.exact())
       places.extend([span.from, span.to])

@@ -2,6 +2,7 @@
 import ./condensation { is_saturated, saturation_at }
 import ./depth { exact_depth, is_depth_across, total_thickness }
 import ./fraction { Exact, Fraction, whole }
+import ./humidity { humidity_at, peaks_at }
 import ./profile { LayerProfile, Profile, is_covered, is_in_table }
 import ./ramp { Ramp, is_in_layer }
 import ./saturation { Table }
@@ -137,22 +138,61 @@ pub fn LayerSurvey.reading_at(self, place: Fraction, table: Table) -> Reading {
 // Returns none unless some place inside the layer is more humid than both its faces.
 pub fn LayerSurvey.most_humid_place(self, table: Table) -> Fraction? {
   proved require is_covered(@profile.temperature, table)
-  claim if result is some(place) { is_in_layer(place.exact()) }
+  claim (result is none)
+    == (peaks_at(@profile, table, whole(0)) or peaks_at(@profile, table, whole(1)))
+  claim if result is some(place) {
+    is_in_layer(place.exact()) and peaks_at(@profile, table, place.exact())
+  }
 
-  var highest = fraction.larger(
-    @reading_at(Fraction(0), table).humidity(),
-    @reading_at(Fraction(1), table).humidity(),
-  )
-  var found: Fraction? = none
+  (inner, outer) = (@humidity(Fraction(0), table), @humidity(Fraction(1), table))
+  var highest = fraction.larger(inner, outer), found: Fraction? = none
+  spec var peak = if highest == inner { whole(0) } else { whole(1) }
 
   // From one bend to the next, humidity only rises or only falls.
-  for place in condensation.bends(@profile.temperature, table) {
-    humidity = @reading_at(place, table).humidity()
-    if highest.is_below(humidity) {
-      highest = humidity
+  bends = condensation.bends(@profile.temperature, table)
+  for done, place in bends {
+    invariant is_in_layer(peak) and highest.exact() == humidity_at(@profile, table, peak)
+    invariant inner.exact().is_at_most(highest.exact())
+      and outer.exact().is_at_most(highest.exact())
+    invariant match found {
+      some(inside) => peak == inside.exact()
+        and not highest.exact().is_at_most(inner.exact())
+        and not highest.exact().is_at_most(outer.exact())
+      none => peak == whole(0) or peak == whole(1)
+    }
+
+    invariant every bend in bends[..done] {
+      humidity_at(@profile, table, bend.exact()).is_at_most(highest.exact())
+    }
+
+    here = @humidity(place, table)
+    if highest.is_below(here) {
+      proof fraction.order_of_three(inner.exact(), highest.exact(), here.exact())
+      proof fraction.order_of_three(outer.exact(), highest.exact(), here.exact())
+      prove every bend in bends[..done] {
+        humidity_at(@profile, table, bend.exact()).is_at_most(here.exact())
+      } by {
+        condensation.lookup_agrees_with_segments(@profile, table, bend.exact())
+        fraction.order_of_three(
+          humidity_at(@profile, table, bend.exact()),
+          highest.exact(),
+          here.exact(),
+        )
+      }
+
+      highest = here
       found = place
+      spec peak = place.exact()
     }
   }
 
+  proof humidity.bends_bound_layer(@profile, table, bends, peak)
   found
+}
+
+fn LayerSurvey.humidity(self, place: Fraction, table: Table) -> Fraction {
+  proved require is_covered(@profile.temperature, table) and is_in_layer(place.exact())
+  claim result.exact() == humidity_at(@profile, table, place.exact())
+
+  @reading_at(place, table).humidity()
 }
