@@ -2,7 +2,7 @@
 //
 // Within one segment of the table, vapor pressure and saturation pressure are both straight. Their
 // ratio then only rises or only falls, so no place is more humid than both ends of its stretch.
-import ./condensation { is_bracketed, saturation_at }
+import ./condensation { is_bracketed, is_saturated, saturation_at }
 import ./fraction { Exact, Fraction, order_of_three, whole }
 import ./profile { LayerProfile, is_covered }
 import ./ramp { Ramp, is_in_layer }
@@ -56,6 +56,26 @@ pub proof fn bends_bound_layer(layer: LayerProfile, table: Table, bends: [Fracti
       straight_between(inner, outer, from.exact(), to.exact(), place)
     }
   }
+}
+
+// If any place in a layer is wet, its peak is.
+pub proof fn peak_is_wet_first(layer: LayerProfile, table: Table, peak: Exact, place: Exact) {
+  require is_covered(layer.temperature, table), is_in_layer(peak), peaks_at(layer, table, peak)
+  require any segment in table.segments { is_saturated(layer, segment, place) }
+  claim any segment in table.segments { is_saturated(layer, segment, peak) }
+
+  reaches_100_when_wet(layer, table, place)
+  reaches_100_when_wet(layer, table, peak)
+  order_of_three(whole(100), humidity_at(layer, table, place), humidity_at(layer, table, peak))
+}
+
+proof fn reaches_100_when_wet(layer: LayerProfile, table: Table, place: Exact) {
+  require is_covered(layer.temperature, table), is_in_layer(place)
+  claim humidity_at(layer, table, place).denominator > 0
+  claim whole(100).is_at_most(humidity_at(layer, table, place))
+    == any segment in table.segments { is_saturated(layer, segment, place) }
+
+  condensation.lookup_agrees_with_segments(layer, table, place)
 }
 
 // It's negative where the pressures give a humidity that's over the limit.

@@ -3,7 +3,7 @@ import printf
 import unicode
 import ./cautions
 import ./charts
-import ./fraction { Fraction }
+import ./fraction { Fraction, whole }
 import ./profile { is_covered, is_in_table }
 import ./ramp { is_in_layer }
 import ./saturation { Table }
@@ -65,12 +65,7 @@ fn profile_table(survey: Survey) -> Text {
   ]
   for index, layer in survey.layers {
     rows.push([title(survey, index)])
-    rows.push(place_row("inner face", layer, Fraction(0), table))
-    if layer.most_humid_place(table) is some(place) {
-      rows.push(place_row("most humid", layer, place, table))
-    }
-
-    rows.push(place_row("outer face", layer, Fraction(1), table))
+    rows.append(layer_rows(layer, table))
   }
 
   rows.push(air_row("Outdoor air", survey.wall.outdoor, survey.profile.outdoor_vapor, table))
@@ -81,6 +76,22 @@ fn air_row(label: Str, air: Air, vapor: Fraction, table: Table) -> List<Text> {
   proved require is_in_table(air, table)
 
   reading_row(label, "", Reading(Fraction.from_figure(air.temperature), vapor, table))
+}
+
+fn layer_rows(layer: LayerSurvey, table: Table) -> List<List<Text>> {
+  proved require is_covered(layer.profile.temperature, table) and layer.has_right_zones(table)
+
+  // A layer that has a zone never looks dry in the table, however thin the zone is.
+  claim (any row in result { is_marked_wet(row) }) == (layer.zones.size > 0)
+
+  inner = place_row("inner face", layer, Fraction(0), table)
+  outer = place_row("outer face", layer, Fraction(1), table)
+  peak = layer.most_humid_place(table)
+  proof survey.zone_includes_peak(layer, table, whole(0))
+  proof survey.zone_includes_peak(layer, table, whole(1))
+  place = peak else return [inner, outer]
+  proof survey.zone_includes_peak(layer, table, place.exact())
+  [inner, place_row("most humid", layer, place, table), outer]
 }
 
 // The mark comes after a row's label and its five numbers.

@@ -196,3 +196,18 @@ fn LayerSurvey.humidity(self, place: Fraction, table: Table) -> Fraction {
 
   @reading_at(place, table).humidity()
 }
+
+// If a layer has any zone, its most humid place is in one.
+pub proof fn zone_includes_peak(layer: LayerSurvey, table: Table, peak: Exact) {
+  require is_covered(layer.profile.temperature, table),
+    layer.has_right_zones(table),
+    is_in_layer(peak)
+  claim if peaks_at(layer.profile, table, peak) and layer.zones.size > 0 {
+    any zone in layer.zones { zone.has(peak) }
+  }
+
+  if peaks_at(layer.profile, table, peak) and layer.zones.first() is some(zone) {
+    prove zone.has(zone.from.exact())
+    humidity.peak_is_wet_first(layer.profile, table, peak, zone.from.exact())
+  }
+}
