@@ -25,6 +25,10 @@ table Outcome | exit_code: u8 {
 }
 
 fn survey_file(contents: [u8]) -> Survey {
+  claim if succeeds {
+    any wall_file.parse(_) returned wall { result.wall == wall }
+  }
+
   text = contents.utf8() else fail InvalidWall { line: none, message: "the file isn't UTF-8 text" }
   wall = wall_file.parse(text)
   Survey(wall) catch beyond {
@@ -45,10 +49,21 @@ fn survey_file(contents: [u8]) -> Survey {
 
 // Prints the message on standard error, with any control characters escaped.
 fn stop(outcome: Outcome, message: Str) -> u8 {
+  claim result == outcome.exit_code
+
   io.report(outcome.exit_code, "wall-profiler: {system.unquoted_line(message)}")
 }
 
 fn main() -> u8 {
+  // A file that's rejected gets no report, and never the exit code of a verdict.
+  claim if survey_file failed _ { result == 2 and io.write_stdout never called }
+
+  // The exit code gives the verdict, but only once the report has been written.
+  claim every survey_file(_) returned survey {
+    verdict = if survey.has_wet_place() { 1 } else { 0 }
+    result == if io.write_stdout returned _ { verdict } else { 3 }
+  }
+
   options = cli.read<Options>("wall-profiler") catch e { return cli.report(e) }
   contents = io.reader_or_stdin(options.file.path()).read_all() catch e {
     return stop(:rejected, "{e}")

@@ -132,6 +132,10 @@ fn caution_lines(survey: Survey) -> Text {
 }
 
 fn verdict(survey: Survey) -> Text {
+  claim result.starts_with(
+    if survey.has_wet_place() { "CONDENSATION:" } else { "NO CONDENSATION:" }
+  )
+
   if not survey.has_condensation() {
     return "NO CONDENSATION: vapor pressure stays below saturation throughout the wall.\n"
   }

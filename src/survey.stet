@@ -89,11 +89,15 @@ pub proof fn zones_hold_in_millimeters(survey: Survey, index: Size, place: Exact
   }
 }
 
-pub fn Survey.has_condensation(self) -> Bool {
-  // A wall that's passed as dry has no wet place, and one that isn't passed has one.
-  claim result == any layer in @layers {
+pub spec fn Survey.has_wet_place(self) -> Bool {
+  any layer in @layers {
     any place: Exact { layer.is_wet_at(place, @wall.saturation) }
   }
+}
+
+pub fn Survey.has_condensation(self) -> Bool {
+  // A wall that's passed as dry has no wet place, and one that isn't passed has one.
+  claim result == @has_wet_place()
 
   for layer in @layers {
     if layer.zones.first() is some(zone) {
