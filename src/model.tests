@@ -116,52 +116,156 @@ fn is_rounded(printed: F64, value: F64, places: Int) -> Bool {
   (printed - value).abs() < 0.5 / 10.0.powi(places) + 1e-6
 }
 
-fn expect_face(line: Str, label: Str, state: State) {
-  printed = numbers_in(line)
-  expect line.trim().starts_with(label)
-  expect is_rounded(printed[0], state.depth, 2)
-  expect is_rounded(printed[1], state.temperature, 2)
-  expect is_rounded(printed[2], state.vapor, 1)
-  expect is_rounded(printed[3], state.saturation, 1)
+fn expect_numbers(line: Str, label: Str, values: [F64], places: [Int]) {
+  printed = numbers_in(line.trim().strip_prefix(label) else panic("expected {label} in {line}"))
+  expect printed.size == values.size
+  for i, value in values { expect is_rounded(printed[i], value, places[i]) }
 }
 
-// Returns the depths of each zone that the report lists for this slab.
-fn printed_zones(text: Str, index: Int) -> List<(F64, F64)> {
-  text.lines().filter(line => line.starts_with("  {index + 1}. ")).map(line => {
-    depths = numbers_in(line)[1..]  // The first number is the layer's.
-    (depths[0], depths[depths.size - 1])
+fn Slab.title(self, index: Int) -> Text {
+  "{index + 1}. {if @heat is :resistance(_) { "Cavity" } else { "Slab" }}"
+}
+
+// Returns the table's rows, without its two lines of headings.
+fn table_rows(text: Str, heading: Str) -> List<Str> {
+  table = text.split_text("\n\n").first_where(part => part.starts_with(heading))
+    else panic("the report has no {heading}")
+  copy table.lines()[2..]
+}
+
+fn expect_layer_table(rows: [Str], model: Model) {
+  (count, total) = (model.slabs.size, model.total())
+  expect rows.size == count + 3
+  expect_numbers(rows[0], "Inner surface", [model.indoor.surface], [3])
+  for index, slab in model.slabs {
+    values = [slab.thickness, slab.thermal_resistance(), slab.vapor_resistance()]
+    expect_numbers(rows[index + 1], slab.title(index), values, [2, 3, 3])
+  }
+
+  expect_numbers(rows[count + 1], "Outer surface", [model.outdoor.surface], [3])
+  expect_numbers(rows[count + 2], "Total", [total.depth, total.thermal, total.vapor], [2, 3, 3])
+}
+
+// Humidity is rounded down, so what's printed is within 0.05 of the value less 0.05.
+fn expect_air(line: Str, label: Str, air: Climate, model: Model) {
+  saturation = model.saturation_at(air.temperature)
+  values = [air.temperature, model.vapor_of(air), saturation, air.humidity - 0.05]
+  expect_numbers(line, label, values, [2, 1, 1, 1])
+}
+
+const row_places: List<Int> = [2, 2, 1, 1, 1]
+
+fn State.row(self) -> List<F64> {
+  [@depth, @temperature, @vapor, @saturation, @humidity() - 0.05]
+}
+
+// Returns how many of the row's numbers aren't this state's.
+fn misfit(printed: [F64], state: State) -> Int {
+  var count = 0
+  for i, value in state.row() {
+    if not is_rounded(printed[i], value, row_places[i]) { count += 1 }
+  }
+
+  count
+}
+
+fn expect_place(line: Str, label: Str, state: State) {
+  expect_numbers(line, label, state.row(), row_places)
+  is_marked = line.ends_with("WET")
+  expect if is_marked { not state.is_surely_dry() } else { not state.is_surely_wet() }
+  expect is_marked == (numbers_in(line)[4] >= 100.0)
+}
+
+// Returns the states at which the slab's temperature passes a row of the table.
+fn Model.bends(self, index: Int) -> List<State> {
+  (inner, outer) = (@state_at(index, 0.0).temperature, @state_at(index, 1.0).temperature)
+  @rows
+    .filter(row => min(inner, outer) < row.0 < max(inner, outer))
+    .map(row => @state_at(index, (row.0 - inner) / (outer - inner)))
+}
+
+// The states run from the inner face to the outer one.
+fn expect_slab_rows(rows: [Str], states: [State], bends: [State]) {
+  (inner, outer) = (states[0], states[states.size - 1])
+  expect rows.size == 2 or rows.size == 3
+  expect_place(rows[0], "inner face", inner)
+  expect_place(rows[rows.size - 1], "outer face", outer)
+
+  var highest = max(inner.humidity(), outer.humidity())
+  if rows.size == 3 {
+    // Two bends may tie, or print the same depth, so this takes the one that fits the whole row.
+    printed = numbers_in(rows[1])
+    peak = bends.min_by(bend => misfit(printed, bend))
+      else panic("a slab with no bend is most humid at a face")
+    expect_place(rows[1], "most humid", peak)
+    expect peak.humidity() > highest - 1e-6
+    highest = peak.humidity()
+  }
+
+  expect (states + bends).all(state => state.humidity() < highest + 1e-6)
+}
+
+// A zone as it's listed. Its ends are printed to 0.01 mm.
+data Zone { from: F64, to: F64, wording: Text }
+
+fn printed_zones(text: Str, title: Str) -> List<Zone> {
+  text.lines().filter_map(line => line.strip_prefix("  {title}: ")).map(line => {
+    (depths, wording) = (numbers_in(line), line.cut(',').1 else "")
+    Zone { from: depths[0], to: depths[depths.size - 1], wording: wording.trim() }
   })
 }
 
-// A zone's ends are printed to 0.01 mm.
-fn expect_zones(zones: [(F64, F64)], states: [State]) {
+fn expect_zones(zones: [Zone], states: [State]) {
   for state in states {
     if state.is_surely_wet() {
-      expect zones.any(((from, to)) => from - 0.006 <= state.depth <= to + 0.006)
+      expect zones.any(zone => zone.from - 0.006 <= state.depth <= zone.to + 0.006)
     }
 
     if state.is_surely_dry() {
-      expect not zones.any(((from, to)) => from + 0.006 <= state.depth <= to - 0.006)
+      expect not zones.any(zone => zone.from + 0.006 <= state.depth <= zone.to - 0.006)
+    }
+  }
+}
+
+// The zones go outward, and one reaches a face exactly when that face's row is marked.
+fn expect_zones_match_rows(zones: [Zone], rows: [Str]) {
+  expect zones.flat_map(zone => [zone.from, zone.to]).is_sorted()
+  expect rows.any(row => row.ends_with("WET")) == (zones.size > 0)
+  for index, zone in zones {
+    reaches_inner = index == 0 and rows[0].ends_with("WET")
+    reaches_outer = index == zones.size - 1 and rows[rows.size - 1].ends_with("WET")
+    expect zone.wording == match (reaches_inner, reaches_outer) {
+      (true, true) => "all through the layer"
+      (true, false) => "reaching its inner face"
+      (false, true) => "reaching its outer face"
+      (false, false) => "inside the layer"
     }
   }
 }
 
 fn expect_report_agrees(model: Model) {
   text = report.write(Survey(wall_file.parse(model.file())))
-  faces = text.lines()
-    .filter(line => line.trim().starts_with("inner face") or line.trim().starts_with("outer face"))
-  expect faces.size == 2 * model.slabs.size
+  expect_layer_table(table_rows(text, "LAYERS"), model)
 
-  var zone_count = 0
-  for index in 0..model.slabs.size {
+  rows = table_rows(text, "PROFILES")
+  expect_air(rows[0], "Indoor air", model.indoor, model)
+  var next = 1, zone_count = 0
+  for index, slab in model.slabs {
+    expect rows[next].trim() == slab.title(index)
+    count = rows[next + 1..].find_where(row => not row.starts_with(" ")) else 0
+    own_rows = rows[next + 1..next + 1 + count]
+    next += 1 + count
+
     states = List.filled_by(501, step => model.state_at(index, F64(step) / 500.0))
-    expect_face(faces[2 * index], "inner face", states[0])
-    expect_face(faces[2 * index + 1], "outer face", states[500])
-    zones = printed_zones(text, index)
-    expect_zones(zones, states)
+    (bends, zones) = (model.bends(index), printed_zones(text, slab.title(index)))
+    expect_slab_rows(own_rows, states, bends)
+    expect_zones(zones, states + bends)
+    expect_zones_match_rows(zones, own_rows)
     zone_count += zones.size
   }
 
+  expect next == rows.size - 1
+  expect_air(rows[next], "Outdoor air", model.outdoor, model)
   expect (zone_count == 0) == text.contains("NO CONDENSATION")
 }
 
@@ -258,6 +362,16 @@ fn draw_model(seed: u64) -> Model {
 
 test "the report agrees with a plain model, whatever the table and the values" (seed: u64) {
   expect_report_agrees(draw_model(seed))
+}
+
+// Its rows at 0.299 °C and 0.3 °C print alike, and only the colder is the most humid place.
+test "the report agrees with a plain model where the table is very steep" {
+  expect_report_agrees(Model {
+    indoor: Climate { temperature: 12.0, humidity: 70.0, surface: 0.217 },
+    outdoor: Climate { temperature: -10.0, humidity: 70.0, surface: 0.197 },
+    slabs: [Slab { thickness: 0.001, heat: :resistance(0.277), vapor: :sd(0.848) }],
+    rows: [(1.6, 2306.0), (0.3, 1288.0), (0.299, 676.0), (-18.0, 311.0), (19.0, 3905.0)],
+  })
 }
 
 // The comparison would show little if nearly all of its walls were alike.
