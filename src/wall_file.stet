@@ -22,7 +22,10 @@ type Draft {
 
 pub fn parse(text: Str) -> Wall {
   var draft = Draft {}
-  for index, line in text.lines() {
+
+  // A lone carriage return ends a line too, or a comment could hide the layer that follows it.
+  unified = text.replace("\r\n", "\n").replace("\r", "\n")
+  for index, line in unified.lines() {
     (content, _) = line.cut('#')
     draft.add(content.words().list()) catch e {
       fail InvalidWall { line: index + 1, message: e.message }

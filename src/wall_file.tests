@@ -20,7 +20,7 @@ fn complaint(part: Str, replacement: Str) -> Text {
 }
 
 test "a wall file is read, whatever its line endings" {
-  expect parse(each("", "\u{feff}") + sample.replace("\n", each("\n", "\r\n"))) == Wall {
+  expect parse(each("", "\u{feff}") + sample.replace("\n", each("\n", "\r\n", "\r"))) == Wall {
     indoor: Air { temperature: 20, humidity: 50, surface_resistance: 0.13 },
     outdoor: Air { temperature: -5, humidity: 80.5, surface_resistance: 0 },
     layers: [
@@ -33,6 +33,15 @@ test "a wall file is read, whatever its line endings" {
       Row { temperature: 20, pressure: 2337 },
     ]),
   }
+}
+
+test "a comment that ends with a lone carriage return doesn't swallow the next layer" {
+  expect parse(sample.replace("a batt\n", "a batt\r")) == parse(sample)
+}
+
+test "a mistake has the same line number, whatever the line endings" {
+  text = sample.replace("gap", "air").replace("\n", each("\n", "\r\n", "\r"))
+  expect parse(text) fails InvalidWall { line: 6, .. }
 }
 
 test "a gap with a conductivity is rejected with the reason, even if it has a resistance too" {
