@@ -1,4 +1,5 @@
 // Recognizes an air gap that was entered as if it were solid material.
+import unicode
 import ./fraction { Figure, Fraction }
 import ./wall { Layer }
 
@@ -11,8 +12,6 @@ const gap_words: List<Text> = ["air", "airgap", "airspace", "cavity", "gap", "sp
 const qualifiers: List<Text> = [
   "layer", "mm", "service", "still", "unvented", "unventilated", "vented", "ventilated",
 ]
-
-const not_letter = ascii_set_where(c => not c.is_letter())
 
 pub table Clue | description: Str {
   by_name      | "is named like an air gap"
@@ -36,8 +35,9 @@ pub fn clue_to_gap(layer: Layer) -> Clue? {
 // Every word has to fit, so that "Cavity insulation" and "Air barrier" can be solids.
 fn is_gap_name(name: Str) -> Bool {
   lowered = name.lower_ascii()
-  words =
-    lowered.split_in(not_letter).filter(word => not word.is_empty() and not qualifiers.has(word))
+  words = unicode
+    .split_where(lowered, c => not unicode.is_letter(c))
+    .filter(word => not word.is_empty() and not qualifiers.has(word))
   words.size > 0 and words.all(word => gap_words.has(word))
 }
 

@@ -10,6 +10,9 @@ test "a solid that's named like a gap is one" {
     "Unventilated cavity (50mm)",
     "Still air layer",
     "Service void",
+    "Air\u{a0}gap",
+    "Air–gap",
+    "“Cavity”",
   )
   expect clue_to_gap(named(name)) == :by_name
 }
