@@ -29,6 +29,8 @@
 - The saturation table's rows may come in any order. It's rejected if it gives a temperature twice,
   or if its pressure falls as the temperature rises.
 - A line may end with LF, CR LF or CR, and a file may mix them.
+- A gap is rejected if its name has `mu`, `sd` or `conductivity` followed by a number, as in
+  "Cavity sd 5m", since that's a value which lacks its `=`.
 - Only the first mistake in a file is reported.
 - A number may have at most 9 decimal places and be up to about 9 billion. One that doesn't fit is
   rejected and not rounded.

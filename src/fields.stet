@@ -1,6 +1,8 @@
 // The named numbers on one line of a wall file, such as `thickness=100mm`.
 import ./fraction { Figure, Positive }
 
+const separators = ascii_set_where(c => not c.is_letter() and not c.is_digit())
+
 // A mistake in a wall file, in words for the designer.
 pub data Mistake { message: Text }
 
@@ -17,7 +19,20 @@ pub table Field      | key: Str             | unit: Str | example: Str {
   sd                 | "sd"                 | "m"       | "2"
 }
 
-fn Field.sample(self) -> Text { "{@key}={@example}{@unit}" }
+pub fn Field.sample(self) -> Text { "{@key}={@example}{@unit}" }
+
+// Whether a word of the text is this field's key, with a number next, as in "mu 5" or "Mu:5".
+pub fn Field.has_value_in(self, text: Str) -> Bool {
+  lowered = text.lower_ascii()
+  words = lowered.split_in(separators).filter(word => not word.is_empty())
+  for index, word in words {
+    rest = word.strip_prefix(@key) else continue
+    value = if rest.is_empty() { words.get(index + 1) else "" } else { rest }
+    if value.get(0) is some(first) and first.is_digit() { return true }
+  }
+
+  false
+}
 
 pub type Fields { values: Map<Field, Figure> }
 

@@ -1,6 +1,6 @@
 // Reads a wall file. README.md describes its layout.
 import ./air_gaps
-import ./fields { Fields, Mistake, mistake }
+import ./fields { Field, Fields, Mistake, mistake }
 import ./fraction { Figure, Positive, plain }
 import ./saturation { Row, Table, TableError }
 import ./wall {
@@ -77,11 +77,14 @@ fn parse_layer(kind: Kind, words: [Str]) -> Layer {
   name_end = words.find_where(word => word.has('=')) else words.size
   if name_end == 0 { fail mistake("a {kind.name} needs a name before its values") }
 
+  name = words[..name_end].join(" ")
+  if kind is :gap { check_gap_name(name) }
+
   given = Fields.parse(words[name_end..], [:thickness, :conductivity, :resistance, :mu, :sd])
   (conductivity, resistance) = (given.positive(:conductivity), given.positive(:resistance))
   material = Material(kind, conductivity, resistance) catch e { fail mistake(explain_material(e)) }
   layer = Layer {
-    name: words[..name_end].join(" "),
+    name,
     thickness: given.required_positive(:thickness),
     material,
     vapor: vapor_resistance(kind, given),
@@ -95,6 +98,19 @@ fn parse_layer(kind: Kind, words: [Str]) -> Layer {
   }
 
   layer
+}
+
+// A gap can do without these values, so one that lacks its = would pass as part of the name.
+fn check_gap_name(name: Str) {
+  if Field.conductivity.has_value_in(name) {
+    fail mistake(explain_material(:gap_with_conductivity))
+  }
+
+  for field in [Field.mu, :sd] {
+    if field.has_value_in(name) {
+      fail mistake("{field.key} needs an = before its value, as in {field.sample()}")
+    }
+  }
 }
 
 fn vapor_resistance(kind: Kind, given: Fields) -> VaporResistance {

@@ -62,6 +62,33 @@ test "a gap that's entered as a solid is rejected with the reason" {
   expect by_name.contains("overstate") and by_values.contains("overstate")
 }
 
+test "a gap's value that lacks its = isn't taken for part of its name" {
+  joint = each(" ", ":", ": ", "")
+  expect complaint("Cavity", "Cavity sd{joint}50m")
+    == "6: sd needs an = before its value, as in sd=2m"
+  expect complaint("Cavity", "Cavity Mu{joint}5")
+    == "6: mu needs an = before its value, as in mu=10"
+  expect complaint("Cavity", "Cavity conductivity{joint}0.025")
+    .starts_with("6: an air gap can't have a conductivity.")
+}
+
+test "a name may have numbers and such words in it" {
+  expect complaint("Cavity", each("Cavity 2", "Mullion 50", "Low conductivity cavity", "Gap SD"))
+    == "nothing"
+  expect complaint("Brick", "Membrane SD 5") == "nothing"
+}
+
+test "leaving out any value, or any letter of its key, rejects the wall" {
+  values = sample.words().filter(word => word.has('='))
+  expect values.size == 14
+  for value in values {
+    expect complaint(value, "") != "nothing"
+    for at in 0..=value.find_or_end('=') {
+      expect complaint(value, "{value[..at]}{value[at + 1..]}") != "nothing"
+    }
+  }
+}
+
 test "mistakes in a layer" {
   expect complaint("resistance=0.18", "")
     == "6: an air gap needs its own thermal resistance, as in resistance=0.18"
