@@ -33,3 +33,10 @@ test "foam, wool and a real gap are left alone" {
   expect clue_to_gap(solid(50, 0.03, 1)) is none
   expect clue_to_gap(Layer { ..named("Air gap"), material: :gap(0.18) }) is none
 }
+
+test "values that are just beyond still air's pass as a solid's" {
+  expect clue_to_gap(solid(50, each(0.021999999, 0.028000001), 1)) is none
+  expect clue_to_gap(solid(50, 0.025, 1.000000001)) is none
+  expect clue_to_gap(Layer { ..solid(50, 0.025, 1), vapor: :stated(0.05) }) == :by_values
+  expect clue_to_gap(Layer { ..solid(50, 0.025, 1), vapor: :stated(0.050000001) }) is none
+}

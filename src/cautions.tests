@@ -25,3 +25,22 @@ test "a gap's resistance is doubted only if it's as high as still air's" {
   expect about_layer(gap(each(0.18, 0.66))) is none
   expect about_layer(solid(50, 0.02, 60)) is none
 }
+
+test "a gap is doubted from exactly its thickness over 0.028" {
+  expect about_layer(Layer { ..gap(2), thickness: 56 }) is not none
+  expect about_layer(Layer { ..gap(1.999999999), thickness: 56 }) is none
+}
+
+test "rows are doubted as soon as they're over 5 °C apart, even if both airs are between them" {
+  air = bare_air(2, 50)
+  wall = Wall {
+    indoor: air,
+    outdoor: air,
+    layers: [solid(100, 1, 1)],
+    saturation: table_of([(0, 611), (5, 872)]),
+  }
+
+  expect about_table(wall) is none
+  expect about_table(Wall { ..wall, saturation: table_of([(0, 611), (5.000000001, 872)]) })
+    is not none
+}

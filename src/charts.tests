@@ -25,3 +25,19 @@ test "any layers can be drawn" (layers: List<Layer>, humidity: Percent) {
     .map(line => line.size)
   expect lines.all(size => size <= 80)
 }
+
+// Returns the label of each row that has the mark in this column.
+fn levels(chart: Str, mark: u8, column: Int) -> List<Int> {
+  chart.lines()
+    .filter(line => line.get(9 + column) == mark)
+    .filter_map(line => line[..7].trim().to_int())
+}
+
+// Vapor pressure runs from 1200 to 240 Pa, and saturation pressure from 2400 to 300 Pa.
+test "each chart draws its own profile, with indoors on the left" {
+  (temperatures, some(pressures)) =
+    draw(survey_of(50, [solid(300, 0.1, 5)])).cut_text("\n\n") else panic("there are two charts")
+  expect levels(temperatures, 'o', 0) == [20] and levels(temperatures, 'o', 63) == [-10]
+  expect levels(pressures, 'o', 0) == [1200] and levels(pressures, 'o', 63) == [200]
+  expect levels(pressures, '.', 0) == [2400] and levels(pressures, '.', 63) == [400]
+}

@@ -4,7 +4,11 @@ fn ramp_of(inner: Int, outer: Int) -> Ramp {
 
 fn shown(span: Span?) -> Text? { span.map(s => "{s.from.to_fixed(2)} to {s.to.to_fixed(2)}") }
 
-fn tenths(from: Int, to: Int) -> Span { Span { from: Fraction(from, 10), to: Fraction(to, 10) } }
+fn tenths(from: Int, to: Int) -> Span {
+  require from <= to
+
+  Span { from: Fraction(from, 10), to: Fraction(to, 10) }
+}
 
 test "a span is cut where two ramps cross" {
   expect shown(tenths(0, 10).where_at_most(ramp_of(0, 8), ramp_of(2, 2))) == "0.00 to 0.25"

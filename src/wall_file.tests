@@ -100,6 +100,8 @@ test "mistakes in a layer" {
     == "5: a solid takes a conductivity, and only a gap takes a resistance"
   expect complaint("mu=1.5", "") == "5: a solid needs a vapor resistance, as in mu=10 or sd=2m"
   expect complaint("mu=1.5", "mu=1.5 sd=1m") == "5: give mu or sd, but not both"
+  expect complaint("thickness=50mm resistance=0.18", "")
+    == "6: an air gap needs its own thermal resistance, as in resistance=0.18"
   expect complaint("Cavity", "") == "6: a gap needs a name before its values"
 }
 
