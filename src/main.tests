@@ -3,6 +3,7 @@ import tasks
 import server/scenarios { CommandResult, run_command, start_command }
 
 const block: [u8] = embed "../examples/block.wall"
+const block_report: [u8] = embed "../examples/block.report"
 const cavity: [u8] = embed "../examples/cavity.wall"
 
 fn with_tool(scene: fn()) {
@@ -31,6 +32,12 @@ test "condensation inside a thick layer exits with 1" with scenarios {
       "  2. Aerated concrete: from 138.77 to 280.23 mm, inside the layer\n"
     )
     expect run_command("-", input: block) == result
+  })
+}
+
+test "the whole report, with its charts, is the one in examples/" with scenarios {
+  with_tool(() => {
+    expect run_command("block").stdout == block_report.utf8_lossy()
   })
 }
 
