@@ -110,7 +110,6 @@ pub fn bends(temperature: Ramp, table: Table) -> List<Fraction> {
 
   var places = List<Fraction>()
   for done, segment in table.segments {
-    invariant every place in places { is_in_layer(place.exact()) }
     invariant brackets_layer(places, temperature, table.segments[..done])
 
     if covered_span(temperature, segment) is some(span) {

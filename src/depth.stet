@@ -32,7 +32,6 @@ pub fn across(layers: [Layer]) -> List<Ramp> {
   var start = Integer.from_int(0), ramps = List<Ramp>()
   for done, layer in layers {
     invariant ramps.size == done and start.value() == total_thickness(layers[..done]).numerator
-    invariant every i, ramp in ramps { is_depth_across(ramp, layers[..i], layers[i]) }
 
     change = Integer.from_int(layer.thickness.units)
     ramps.push(Ramp { start, change, scale })

@@ -66,6 +66,8 @@ pub proof fn peak_is_wet_first(layer: LayerProfile, table: Table, peak: Exact, p
 
   reaches_100_when_wet(layer, table, place)
   reaches_100_when_wet(layer, table, peak)
+
+  // The peak is at least as humid as the wet place, which is at 100 or more.
   order_of_three(whole(100), humidity_at(layer, table, place), humidity_at(layer, table, peak))
 }
 
@@ -124,7 +126,6 @@ proof fn limit_is_straight(
     limit,
     place,
   )
-  scaling_keeps_order(line, 0, place.denominator)
 }
 
 // `value` lies on the straight line between the values at the two faces.
@@ -163,8 +164,6 @@ proof fn same_percent(part: Exact, a: Exact, b: Exact, limit: Exact) {
   claim percent(part, a).is_at_most(limit) == (margin(part, b, limit) >= 0)
 
   prove percent(part, a).equals(percent(part, b))
-
-  order_of_three(percent(part, a), percent(part, b), limit)
 }
 
 proof fn straight_between(inner: Int, outer: Int, from: Exact, to: Exact, place: Exact) {
@@ -175,15 +174,5 @@ proof fn straight_between(inner: Int, outer: Int, from: Exact, to: Exact, place:
 
   // The end where the line is lower bounds it.
   low = if inner <= outer { from } else { to }
-  prove blend(inner, outer, place) * low.denominator
-      >= blend(inner, outer, low) * place.denominator by {
-    scaling_keeps_order(
-      low.numerator * place.denominator,
-      place.numerator * low.denominator,
-      (outer - inner).abs(),
-    )
-  }
-
-  scaling_keeps_order(blend(inner, outer, low), 0, place.denominator)
-  scaling_keeps_order(blend(inner, outer, place), 0, low.denominator)
+  prove blend(inner, outer, place) * low.denominator >= blend(inner, outer, low) * place.denominator
 }

@@ -89,7 +89,6 @@ pub fn Table.new(rows: [Row]) -> Table {
   if rows.size < 2 { fail TableError.too_few_rows }
 
   sorted = rows.sorted_by(row => row.temperature)
-  prove are_all_consistent(sorted) == are_all_consistent(rows)
   var segments = List<Segment>()
   for i in 1..sorted.size {
     invariant segments.size == i - 1
@@ -196,8 +195,10 @@ proof fn segments_agree(table: Table, a: Segment, b: Segment, temperature: Exact
   require a.covers(temperature), b.covers(temperature)
   claim a.line_at(temperature).equals(b.line_at(temperature))
 
+  // Segments go up in temperature, so two can only overlap at a row that they share.
   segments_ascend(table)
   prove a == b or a.warmer == b.colder or b.warmer == a.colder
+
   line_meets_rows(a, temperature)
   line_meets_rows(b, temperature)
 }

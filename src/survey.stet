@@ -211,7 +211,6 @@ pub proof fn zone_includes_peak(layer: LayerSurvey, table: Table, peak: Exact) {
   }
 
   if peaks_at(layer.profile, table, peak) and layer.zones.first() is some(zone) {
-    prove zone.has(zone.from.exact())
     humidity.peak_is_wet_first(layer.profile, table, peak, zone.from.exact())
   }
 }
