@@ -55,26 +55,47 @@ line between its rows, so give one at least every 5 °C.
 
 The calculation uses exact fractions, so a profile that only touches saturation counts as wet.
 
-Proved, for every wall that's been read:
-- A place in a layer is in a wet zone exactly when its vapor pressure reaches the table's saturation
-  pressure for its temperature. That holds for every place, and not just for samples. The wall is
-  found to be dry exactly when it has no such place.
+The proofs start from the values that were read from the file, and end at exact numbers, before
+they're rounded and printed. They're about runs that finish: that none crashes is only tested.
+
+Proved of the saturation table:
+- It's accepted exactly when it has at least two rows, no temperature comes twice, and pressure never
+  falls as temperature rises. The rows may be in any order.
+- It's made of your rows, all of them and no others, with a straight line from each to the next.
+- It gives one pressure for each temperature from its coldest row to its warmest, and none beyond.
+- A wall gets its profiles exactly when the table covers both airs' temperatures. The table then
+  covers every place in the wall.
+
+Proved of the profiles:
 - Temperature runs from the indoor value to the outdoor one with no jumps, and each surface and layer
   takes a share in proportion to its thermal resistance. No face is warmer or colder than the air on
   both sides.
 - Vapor pressure runs in the same way by each layer's vapor resistance, between the two airs'
   humidity times saturation pressure.
 - A solid's thermal resistance is its thickness over its conductivity, and a gap's is the one stated.
-  A layer that's declared a gap is refused if it has a conductivity.
-- There's no profile unless the table covers both airs' temperatures.
+  A layer that's declared a gap is refused if a conductivity was read for it.
 
-Checked on every run: the table covers the temperature at each face of each layer.
+Proved of condensation, for every place and not just for samples:
+- A place in a layer is in a wet zone exactly when its vapor pressure reaches the table's saturation
+  pressure for its temperature.
+- A place's depth is the thickness of the layers before it, plus its share of its own layer. It's wet
+  exactly when that depth is between those of the ends of one of its layer's zones.
+- No place in a layer is more humid than its most humid place. A layer has no such place exactly when
+  one of its faces is as humid as any.
+- A layer's row in the table of profiles is marked WET exactly when its place is in a zone, and a
+  layer has such a row exactly when it has a zone.
+- The verdict begins with CONDENSATION if any place is wet, and otherwise with NO CONDENSATION. The
+  exit code is 1 or 0 to match, or 3 if writing failed. A file whose contents are rejected gets 2 and
+  no report.
 
 Only tested:
-- Reading the file, including that its rows become the table, and the wording of each rejection.
-- Recognizing a gap that's entered as a solid, and the cautions.
-- Turning zones into depths in mm, finding a layer's most humid place, and all that's printed, along
-  with the exit code. The printed profiles and zones are compared with a separate, plain model on
-  generated walls.
+- Reading the file into values and rows, and the wording of each rejection.
+- Recognizing a gap that's entered as a solid, or a value that's hidden in a gap's name, and the
+  cautions.
+- Rounding and printing the numbers, the totals of the resistances, and putting the report together.
+  That includes listing each zone, in order, with the faces that it reaches. Both tables and the zones
+  are compared with a separate, plain model on generated walls, whose saturation rows and values all
+  vary.
+- The charts. examples/block.report is one whole report, which the tests compare with.
 
 NOTES.md has the open questions about the spec.
