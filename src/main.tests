@@ -52,6 +52,16 @@ test "an air gap with a conductivity gets an explanation and no report" with sce
   })
 }
 
+test "a comment that ends with a line separator doesn't hide the next layer" with scenarios {
+  with_tool(() => {
+    foil = "solid Foil thickness=1mm conductivity=1 sd=900m"
+    expect run_command(
+      "-",
+      input: cavity.replace("mu=1\n", "mu=1  # a batt\u{2028}{foil}\n"),
+    ).exit_code == 1
+  })
+}
+
 test "doubtful values get a caution, and still a verdict" with scenarios {
   with_tool(() => {
     expect not run_command("cavity").stdout.contains("CAUTION")
