@@ -1,3 +1,5 @@
+import unicode
+
 const sample = """
   # A comment, and then a blank line.
 
@@ -37,6 +39,20 @@ test "a wall file is read, whatever its line endings" {
 
 test "a comment that ends with a lone carriage return doesn't swallow the next layer" {
   expect parse(sample.replace("a batt\n", "a batt\r")) == parse(sample)
+}
+
+// Unicode's line breaks are all of its white space that isn't a space or a tab.
+fn is_line_break(c: Char) -> Bool {
+  c.is_space() and c != '\t' and unicode.category(c) != :space_separator
+}
+
+// Unicode has no white space beyond U+3000.
+test "a comment ends at every kind of line break, and at no other character" {
+  for code in 0..=0x3000 {
+    c = Char.of(u32(code)) else panic("surrogates come later")
+    layers = parse(sample.replace("a batt\n", "a batt{c}")).layers
+    expect layers.size == if is_line_break(c) { 3 } else { 2 }
+  }
 }
 
 test "a mistake has the same line number, whatever the line endings" {
