@@ -28,7 +28,8 @@
 ## Other rules
 - The saturation table's rows may come in any order. It's rejected if it gives a temperature twice,
   or if its pressure falls as the temperature rises.
-- A line may end with LF, CR LF or CR, and a file may mix them.
+- A line may end with LF, CR LF, CR or any of Unicode's other line breaks (VT, FF, NEL, U+2028 and
+  U+2029), and a file may mix them.
 - A gap is rejected if its name has `mu`, `sd` or `conductivity` followed by a number, as in
   "Cavity sd 5m", since that's a value which lacks its `=`.
 - Only the first mistake in a file is reported.

@@ -12,6 +12,18 @@ pub data InvalidWall { line: Int?, message: Text }
 
 const absolute_zero: Figure = -273.15
 
+// All that Unicode counts as the end of a line, besides LF. If one were left out, a comment could
+// hide the layer that follows it. CR LF comes before CR, so that it ends just one line.
+const other_line_endings: List<Text> = [
+  "\r\n",
+  "\r",
+  "\u{b}",
+  "\u{c}",
+  "\u{85}",
+  "\u{2028}",
+  "\u{2029}",
+]
+
 // What the lines so far have said.
 type Draft {
   indoor: Air? = none,
@@ -21,10 +33,8 @@ type Draft {
 }
 
 pub fn parse(text: Str) -> Wall {
-  var draft = Draft {}
-
-  // A lone carriage return ends a line too, or a comment could hide the layer that follows it.
-  unified = text.replace("\r\n", "\n").replace("\r", "\n")
+  var draft = Draft {}, unified = Text(text)
+  for ending in other_line_endings { unified = unified.replace(ending, "\n") }
   for index, line in unified.lines() {
     (content, _) = line.cut('#')
     draft.add(content.words().list()) catch e {
