@@ -88,6 +88,11 @@ test "a gap's value that lacks its = isn't taken for part of its name" {
     .starts_with("6: an air gap can't have a conductivity.")
 }
 
+test "a gap's value isn't lost behind a no-break space, a symbol or a misspelled key" {
+  name = each("Cavity sd\u{a0}900m", "Cavity μ 9000", "Cavity ds 900m")
+  expect complaint("Cavity", name) != "nothing"
+}
+
 test "a name may have numbers and such words in it" {
   expect complaint("Cavity", each("Cavity 2", "Mullion 50", "Low conductivity cavity", "Gap SD"))
     == "nothing"
