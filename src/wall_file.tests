@@ -12,6 +12,8 @@ const sample = """
   saturation -5 401
   """
 
+type Letter = u8 where 'a' <= it <= 'z'
+
 // Returns what's wrong with the sample once a part of it has been replaced.
 fn complaint(part: Str, replacement: Str) -> Text {
   _ = parse(sample.replace(part, replacement)) catch e {
@@ -91,6 +93,31 @@ test "a gap's value that lacks its = isn't taken for part of its name" {
 test "a gap's value isn't lost behind a no-break space, a symbol or a misspelled key" {
   name = each("Cavity sd\u{a0}900m", "Cavity μ 9000", "Cavity ds 900m")
   expect complaint("Cavity", name) != "nothing"
+}
+
+test "a gap's name can't hide a value, whatever sets its key apart" (c: Char) {
+  // These would start another word, a field, a comment or a line.
+  if unicode.is_letter(c) or unicode.is_digit(c) or c is '=' | '#' or is_line_break(c) { return }
+
+  for (key, explanation) in [
+    ("sd", "6: sd needs an ="),
+    ("MU", "6: mu needs an ="),
+    ("μ", "6: mu needs an ="),
+    ("\u{b5}", "6: mu needs an ="),  // the micro sign, which keyboards have
+    ("Conductivity", "6: an air gap can't have a conductivity."),
+    ("λ", "6: an air gap can't have a conductivity."),
+  ] {
+    expect complaint("Cavity", "Cavity{c}{key}{c}5").starts_with(explanation)
+  }
+}
+
+test "a gap never gets air's vapor resistance in place of an sd, however its key is spelled" (
+  key: List<Letter>,
+  meters: u16,
+) {
+  spelling = key.map(letter => "{Char(letter)}").join("")
+  length = "{meters}{each("", ".5")}{each("m", " m")}"
+  expect complaint("Cavity", "Cavity {spelling} {length}") != "nothing"
 }
 
 test "a name may have numbers and such words in it" {
