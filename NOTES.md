@@ -30,8 +30,9 @@
   or if its pressure falls as the temperature rises.
 - A line may end with LF, CR LF, CR or any of Unicode's other line breaks (VT, FF, NEL, U+2028 and
   U+2029), and a file may mix them.
-- A gap is rejected if its name has `mu`, `sd` or `conductivity` followed by a number, as in
-  "Cavity sd 5m", since that's a value which lacks its `=`.
+- A gap is rejected if its name has `mu`, `μ`, `sd`, `conductivity` or `λ` followed by a number, as
+  in "Cavity sd 5m", since that's a value which lacks its `=`. So is a gap that has neither `mu` nor
+  `sd`, if its name has a length in meters, which could be a misspelled `sd`.
 - Only the first mistake in a file is reported.
 - A number may have at most 9 decimal places and be up to about 9 billion. One that doesn't fit is
   rejected and not rounded.

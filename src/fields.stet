@@ -1,7 +1,6 @@
 // The named numbers on one line of a wall file, such as `thickness=100mm`.
 import ./fraction { Figure, Positive }
-
-const separators = ascii_set_where(c => not c.is_letter() and not c.is_digit())
+import ./names
 
 // A mistake in a wall file, in words for the designer.
 pub data Mistake { message: Text }
@@ -21,14 +20,25 @@ pub table Field      | key: Str             | unit: Str | example: Str {
 
 pub fn Field.sample(self) -> Text { "{@key}={@example}{@unit}" }
 
-// Whether a word of the text is this field's key, with a number next, as in "mu 5" or "Mu:5".
-pub fn Field.has_value_in(self, text: Str) -> Bool {
-  lowered = text.lower_ascii()
-  words = lowered.split_in(separators).filter(word => not word.is_empty())
-  for index, word in words {
-    rest = word.strip_prefix(@key) else continue
-    value = if rest.is_empty() { words.get(index + 1) else "" } else { rest }
-    if value.get(0) is some(first) and first.is_digit() { return true }
+// Whether the word is this field's key, or the symbol that data sheets use for it.
+fn Field.is_called(self, word: Str) -> Bool {
+  word == @key or (self, word) is (:mu, "μ") | (:conductivity, "λ")
+}
+
+// Whether the name has this field's key with a number next, as in "mu 5" or "μ:5".
+pub fn Field.has_value_in(self, name: Str) -> Bool {
+  has_neighbors(name, (first, second) => @is_called(first) and names.is_number(second))
+}
+
+// Whether the name has a number with this field's unit next, as in "5m".
+pub fn Field.has_unit_in(self, name: Str) -> Bool {
+  has_neighbors(name, (first, second) => names.is_number(first) and second == @unit)
+}
+
+fn has_neighbors(name: Str, fit: fn(Str, Str) -> Bool) -> Bool {
+  words = names.words(name)
+  for i in 1..words.size {
+    if fit(words[i - 1], words[i]) { return true }
   }
 
   false

@@ -97,7 +97,7 @@ fn parse_layer(kind: Kind, words: [Str]) -> Layer {
     name,
     thickness: given.required_positive(:thickness),
     material,
-    vapor: vapor_resistance(kind, given),
+    vapor: vapor_resistance(kind, name, given),
   }
 
   if air_gaps.clue_to_gap(layer) is some(clue) {
@@ -123,11 +123,14 @@ fn check_gap_name(name: Str) {
   }
 }
 
-fn vapor_resistance(kind: Kind, given: Fields) -> VaporResistance {
+fn vapor_resistance(kind: Kind, name: Str, given: Fields) -> VaporResistance {
   match (given.positive(:mu), given.positive(:sd)) {
     (some(_), some(_)) => fail mistake("give mu or sd, but not both")
     (some(mu), none) => :factor(mu)
     (none, some(sd)) => :stated(sd)
+    (none, none) if kind is :gap and Field.sd.has_unit_in(name) => fail mistake(
+      "the length in this gap's name could be meant as its sd; give sd as in sd=2m, or mu=1 for air"
+    )
     (none, none) if kind is :gap => :factor(1)  // Mu is measured against air.
     (none, none) => fail mistake("a solid needs a vapor resistance, as in mu=10 or sd=2m")
   }

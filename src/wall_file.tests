@@ -120,6 +120,12 @@ test "a gap never gets air's vapor resistance in place of an sd, however its key
   expect complaint("Cavity", "Cavity {spelling} {length}") != "nothing"
 }
 
+test "a gap's name may have a length in meters once its vapor resistance is given" {
+  expect complaint("Cavity", "Cavity 0.05m").starts_with("6: the length in this gap's name")
+  expect complaint("Cavity", each("Cavity 0.05m mu=1", "Cavity 0.05m sd=1m", "Cavity 50mm"))
+    == "nothing"
+}
+
 test "a name may have numbers and such words in it" {
   expect complaint("Cavity", each("Cavity 2", "Mullion 50", "Low conductivity cavity", "Gap SD"))
     == "nothing"
