@@ -17,6 +17,10 @@ test "a solid that's named like a gap is one" {
   expect clue_to_gap(named(name)) == :by_name
 }
 
+test "a gap's name is still one with its size in cm, in the plural or with a description" {
+  expect clue_to_gap(named(each("Air gap 5cm", "Air gaps", "Closed air gap"))) == :by_name
+}
+
 test "a solid may have such a word in its name" {
   name =
     each("Cavity insulation", "Air barrier", "Aircrete", "Wool in the air gap", "Layer 2", "煉瓦")
