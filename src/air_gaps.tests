@@ -21,6 +21,67 @@ test "a gap's name is still one with its size in cm, in the plural or with a des
   expect clue_to_gap(named(each("Air gap 5cm", "Air gaps", "Closed air gap"))) == :by_name
 }
 
+// These come from how drawings and ISO 6946 name gaps, and not from the lists in the code.
+const descriptions: List<Text> = [
+  "",
+  "Closed",
+  "Sealed",
+  "Enclosed",
+  "Empty",
+  "Clear",
+  "Open",
+  "Unfilled",
+  "Uninsulated",
+  "Air-filled",
+  "Drained and vented",
+  "Drainage",
+  "Ventilation",
+  "Rainscreen",
+  "Non-ventilated",
+  "Slightly ventilated",
+  "Well ventilated",
+  "Inner",
+  "Outer",
+  "Vertical",
+  "Residual",
+  "Dead",
+  "25 mm",
+]
+
+const nouns: List<Text> = [
+  "air gap", "air gaps", "air space", "air spaces", "airspace", "air layer", "air layers",
+  "air cavity", "cavity", "cavities", "void", "voids",
+]
+
+const endings: List<Text> = [
+  "", "2", "B", "no. 2", "50mm", "5 cm", "0.05m", "2 in", "1 inch", "2 inches", "¾\"", "(outer)",
+  "(25 mm wide)", "behind the brick", "between battens",
+]
+
+test "a gap's name is one however it's described, until it names a material" {
+  for description in descriptions {
+    for noun in nouns {
+      for ending in endings {
+        name = "{description} {noun} {ending}"
+        expect (name, clue_to_gap(named(name))) == (name, :by_name)
+        expect clue_to_gap(named("Wool in {name}")) is none
+        expect clue_to_gap(named("{description} {noun} insulation {ending}")) is none
+      }
+    }
+  }
+}
+
+test "a cavity that's said to be filled is a solid" {
+  name = each(
+    "Filled cavity",
+    "Insulated cavity",
+    "Cavity R-13",
+    "Cavity (mineral wool)",
+    "Cavity between studs, with mineral wool",
+  )
+  expect clue_to_gap(named(name)) is none
+}
+
 test "a solid may have such a word in its name" {
   name =
     each("Cavity insulation", "Air barrier", "Aircrete", "Wool in the air gap", "Layer 2", "煉瓦")
