@@ -1,16 +1,28 @@
 // Recognizes an air gap that was entered as if it were solid material.
-import unicode
 import ./fraction { Figure, Fraction }
+import ./names
 import ./wall { Layer }
 
 // Tables give still air a conductivity in this range, in W/(m·K).
 const lowest_air_conductivity: Figure = 0.022
 const highest_air_conductivity: Figure = 0.028
 
-const gap_words: List<Text> = ["air", "airgap", "airspace", "cavity", "gap", "space", "void"]
+const gap_words: List<Text> = [
+  "air", "airgap", "airgaps", "airspace", "airspaces", "cavities", "cavity", "gap", "gaps", "space",
+  "spaces", "void", "voids",
+]
 
+// Words that say what sort of gap it is, and not that anything fills it.
 const qualifiers: List<Text> = [
-  "layer", "mm", "service", "still", "unvented", "unventilated", "vented", "ventilated",
+  "and", "clear", "closed", "dead", "drainage", "drained", "empty", "enclosed", "inner", "layer",
+  "layers", "non", "open", "outer", "rainscreen", "residual", "sealed", "service", "slightly",
+  "still", "unfilled", "uninsulated", "unvented", "unventilated", "vented", "ventilated",
+  "ventilation", "vertical", "well",
+]
+
+// Words that go with a gap's size or number. R isn't one, since "Cavity R-13" is insulated.
+const labels: List<Text> = [
+  "a", "b", "c", "cm", "d", "in", "inch", "inches", "m", "mm", "no", "wide",
 ]
 
 pub table Clue | description: Str {
@@ -34,11 +46,26 @@ pub fn clue_to_gap(layer: Layer) -> Clue? {
 
 // Every word has to fit, so that "Cavity insulation" and "Air barrier" can be solids.
 fn is_gap_name(name: Str) -> Bool {
-  lowered = name.lower_ascii()
-  words = unicode
-    .split_where(lowered, c => not unicode.is_letter(c))
-    .filter(word => not word.is_empty() and not qualifiers.has(word))
-  words.size > 0 and words.all(word => gap_words.has(word))
+  var has_gap_word = false, previous = ""
+  for word in names.words(name).filter(word => word != "the") {
+    if gap_words.has(word) {
+      has_gap_word = true
+    } else if not could_describe_gap(previous, word) {
+      return false
+    }
+
+    previous = word
+  }
+
+  has_gap_word
+}
+
+fn could_describe_gap(previous: Str, word: Str) -> Bool {
+  match (previous, word) {
+    ("air", "filled") => true
+    (_, "behind" | "between") | ("behind" | "between", _) => true  // This names its neighbor.
+    else => qualifiers.has(word) or labels.has(word) or names.is_number(word)
+  }
 }
 
 // A gap's stated resistance may have been worked out from a conductivity by hand. That's only a
