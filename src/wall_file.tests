@@ -69,6 +69,11 @@ test "a gap with a conductivity is rejected with the reason, even if it has a re
   expect message.contains("radiation and moving air") and message.contains("overstate")
 }
 
+test "a gap with a conductivity of 0 is told that it can't have one" {
+  expect complaint("resistance=0.18", "conductivity=0")
+    .starts_with("6: an air gap can't have a conductivity.")
+}
+
 test "a gap that's entered as a solid is rejected with the reason" {
   gap = "gap Cavity thickness=50mm resistance=0.18"
   by_name = complaint(gap, "solid Cavity thickness=50mm conductivity=0.28 mu=1")
