@@ -74,6 +74,14 @@ test "a gap with a conductivity of 0 is told that it can't have one" {
     .starts_with("6: an air gap can't have a conductivity.")
 }
 
+test "a gap is told why it can't have a conductivity, however that's written" (figure: Figure) {
+  key = each("conductivity", "Conductivity", "λ")
+  value = each("{figure}", "{figure}W/mK", "0,025", "")
+  others = each("", "resistance=0.18", "resistance=0", "colour=red")
+  expect complaint("resistance=0.18", "{others} {key}={value}")
+    .starts_with("6: an air gap can't have a conductivity.")
+}
+
 test "a gap that's entered as a solid is rejected with the reason" {
   gap = "gap Cavity thickness=50mm resistance=0.18"
   by_name = complaint(gap, "solid Cavity thickness=50mm conductivity=0.28 mu=1")
