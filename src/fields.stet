@@ -1,4 +1,5 @@
 // The named numbers on one line of a wall file, such as `thickness=100mm`.
+import unicode
 import ./fraction { Figure, Positive }
 import ./names
 
@@ -23,6 +24,11 @@ pub fn Field.sample(self) -> Text { "{@key}={@example}{@unit}" }
 // Whether the word is this field's key, or the symbol that data sheets use for it.
 fn Field.is_called(self, word: Str) -> Bool {
   word == @key or (self, word) is (:mu, "μ") | (:conductivity, "λ")
+}
+
+// Whether the word is meant to give this field, even if it can't be read.
+pub fn Field.is_meant_by(self, word: Str) -> Bool {
+  @is_called(unicode.fold_simple(word.cut('=').0))
 }
 
 // Whether the name has this field's key with a number next, as in "mu 5" or "μ:5".

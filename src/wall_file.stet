@@ -87,10 +87,10 @@ fn parse_layer(kind: Kind, words: [Str]) -> Layer {
   name_end = words.find_where(word => word.has('=')) else words.size
   if name_end == 0 { fail mistake("a {kind.name} needs a name before its values") }
 
-  name = words[..name_end].join(" ")
-  if kind is :gap { check_gap_name(name) }
+  (name, values) = (words[..name_end].join(" "), words[name_end..])
+  if kind is :gap { check_gap(name, values) }
 
-  given = Fields.parse(words[name_end..], [:thickness, :conductivity, :resistance, :mu, :sd])
+  given = Fields.parse(values, [:thickness, :conductivity, :resistance, :mu, :sd])
   (conductivity, resistance) = (given.positive(:conductivity), given.positive(:resistance))
   material = Material(kind, conductivity, resistance) catch e { fail mistake(explain_material(e)) }
   layer = Layer {
@@ -110,12 +110,14 @@ fn parse_layer(kind: Kind, words: [Str]) -> Layer {
   layer
 }
 
-// A gap can do without these values, so one that lacks its = would pass as part of the name.
-fn check_gap_name(name: Str) {
-  if Field.conductivity.has_value_in(name) {
+fn check_gap(name: Str, values: [Str]) {
+  // This comes before the values are read, so that nobody is asked to correct a gap's conductivity.
+  conductivity = Field.conductivity
+  if conductivity.has_value_in(name) or values.any(word => conductivity.is_meant_by(word)) {
     fail mistake(explain_material(:gap_with_conductivity))
   }
 
+  // A gap can do without these values, so one that lacks its = would pass as part of the name.
   for field in [Field.mu, :sd] {
     if field.has_value_in(name) {
       fail mistake("{field.key} needs an = before its value, as in {field.sample()}")
