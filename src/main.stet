@@ -64,6 +64,16 @@ fn main() -> u8 {
     result == if io.write_stdout returned _ { verdict } else { 3 }
   }
 
+  // No file passes as dry, or as wet, without being surveyed. Only --help exits with 0 otherwise.
+  claim if cli.report never called and result <= 1 { survey_file returned _ }
+
+  // The report that's printed is that survey's.
+  claim before io.write_stdout(printed) {
+    any survey_file(_) returned survey {
+      any report.write(given) returned text { given == survey and printed == text.bytes }
+    }
+  }
+
   options = cli.read<Options>("wall-profiler") catch e { return cli.report(e) }
   contents = io.reader_or_stdin(options.file.path()).read_all() catch e {
     return stop(:rejected, "{e}")

@@ -13,6 +13,8 @@ import ./wall { Air }
 
 // The verdict comes last, so that it's still on the screen when the command ends.
 pub fn write(survey: Survey) -> Text {
+  claim any verdict(given) returned ending { given == survey and result.ends_with(ending) }
+
   [
     layer_table(survey),
     profile_table(survey),
