@@ -6,12 +6,25 @@
   bend the line along the saturation curve. That doesn't change whether a wall condenses, but its
   zones can be narrower than ours.
 - **What is the saturation pressure between two rows of the table?** We take the straight line
-  between them. Beyond the table we don't guess, and reject the wall.
+  between them. Beyond the table we don't guess, and reject the wall. The line is above water's real
+  curve, so it errs toward dry: at 61% indoors, the wall in examples/block.wall is wet with a row
+  every 1 °C, but dry with no caution with one every 5 °C. With only its first and last rows, it's
+  dry even at 70%, and exits with 0 after a caution. We could follow a curve between the rows, or
+  reject a coarse table.
 - **Do surfaces resist vapor?** We take "surface resistances" to be thermal only, as ISO 13788 does.
 - **When is a layer that's entered as a solid really an air gap?** We reject it if its name has only
-  words for a gap, such as "Air gap" or "Ventilated cavity", or if it has still air's values: a
-  conductivity from 0.022 to 0.028, and a mu of at most 1. A gap with another name and other values
-  passes as a solid.
+  English words for a gap, its sort, its size and its place, such as "Closed air gap 5 cm" or "Cavity
+  behind brick". We also reject it if it has still air's values: a conductivity from 0.022 to 0.028,
+  and a mu of at most 1. A gap with another name and other values passes as a solid with no warning,
+  such as "Stud cavity" with a conductivity of 0.03, or "Luftschicht" with 0.025 and a mu of 1.05.
+  Wider rules would also reject some real insulation.
+- **Should a gap be rejected if its stated resistance looks worked out from a conductivity?** We
+  can't tell where a number came from, and a thin gap between foils comes close. So a 50 mm gap with
+  `resistance=2` gets a caution and a verdict, and with `resistance=1.7` no caution, though an
+  ordinary one has 0.18. We could reject any gap above a limit.
+- **Should a gap have to state `mu` or `sd`?** We give it air's if it has neither. So a `mu` that's
+  misspelled and also lacks its `=`, as in "gap Cavity my 5", passes as part of the name. That's an
+  exception to rule 6, which requiring one of them would remove.
 
 ## Rules that must always hold
 1. Wherever vapor pressure reaches saturation I'm told, even inside a layer whose faces are dry, and

@@ -49,7 +49,8 @@ and 3 if the report couldn't be written. Give `-` as the file to read standard i
 A solid needs `mu` or `sd`. A gap with neither has a `mu` of 1.
 
 The table has to cover the indoor and the outdoor temperature. Saturation pressure follows a straight
-line between its rows, so give one at least every 5 °C.
+line between its rows, which can hide slight condensation. So give one at least every 5 °C, and
+every 1 °C if any place in the wall is over 95% humid.
 
 ## What's proved and what's tested
 
@@ -84,15 +85,16 @@ Proved of condensation, for every place and not just for samples:
   one of its faces is as humid as any.
 - A layer's row in the table of profiles is marked WET exactly when its place is in a zone, and a
   layer has such a row exactly when it has a zone.
-- The verdict begins with CONDENSATION if any place is wet, and otherwise with NO CONDENSATION. The
-  exit code is 1 or 0 to match, or 3 if writing failed. A file whose contents are rejected gets 2 and
+- The printed report ends with the verdict, which begins with CONDENSATION if any place is wet, and
+  otherwise with NO CONDENSATION. The exit code is 1 or 0 to match, or 3 if writing failed.
+- A file never gets 0 or 1 unless its wall was calculated. One whose contents are rejected gets 2 and
   no report.
 
 Only tested:
 - Reading the file into values and rows, and the wording of each rejection.
 - Recognizing a gap that's entered as a solid, or a value that's hidden in a gap's name, and the
   cautions.
-- Rounding and printing the numbers, the totals of the resistances, and putting the report together.
+- Rounding and printing the numbers, the totals of the resistances, and the rest of the report.
   That includes listing each zone, in order, with the faces that it reaches. Both tables and the zones
   are compared with a separate, plain model on generated walls, whose saturation rows and values all
   vary.
