@@ -46,26 +46,22 @@ pub fn clue_to_gap(layer: Layer) -> Clue? {
 
 // Every word has to fit, so that "Cavity insulation" and "Air barrier" can be solids.
 fn is_gap_name(name: Str) -> Bool {
-  var has_gap_word = false, previous = ""
-  for word in names.words(name).filter(word => word != "the") {
-    if gap_words.has(word) {
-      has_gap_word = true
-    } else if not could_describe_gap(previous, word) {
-      return false
-    }
+  words = names.words(name).filter(word => word != "the")
 
-    previous = word
-  }
-
-  has_gap_word
+  // The word after one of these names the layer's neighbor, which may be anything.
+  place = words.find_where(word => word == "behind" or word == "between") else words.size
+  (own, rest) = (words[..place], words[min(place + 2, words.size)..])
+  own.any(word => gap_words.has(word)) and are_gap_words(own) and are_gap_words(rest)
 }
 
-fn could_describe_gap(previous: Str, word: Str) -> Bool {
-  match (previous, word) {
-    ("air", "filled") => true
-    (_, "behind" | "between") | ("behind" | "between", _) => true  // This names its neighbor.
-    else => qualifiers.has(word) or labels.has(word) or names.is_number(word)
+fn are_gap_words(words: [Text]) -> Bool {
+  for i, word in words {
+    is_known = gap_words.has(word) or qualifiers.has(word) or labels.has(word)
+    is_air_filled = word == "filled" and i > 0 and words[i - 1] == "air"
+    if not (is_known or is_air_filled or names.is_number(word)) { return false }
   }
+
+  true
 }
 
 // A gap's stated resistance may have been worked out from a conductivity by hand. That's only a

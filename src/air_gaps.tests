@@ -71,6 +71,11 @@ test "a gap's name is one however it's described, until it names a material" {
   }
 }
 
+test "a solid isn't a gap just for being next to one" {
+  expect clue_to_gap(named(each("Layer behind the cavity", "Outer layer between gaps"))) is none
+  expect clue_to_gap(named("Inner layer behind the air gap")) is none
+}
+
 test "a cavity that's said to be filled is a solid" {
   name = each(
     "Filled cavity",
