@@ -52,6 +52,26 @@ The table has to cover the indoor and the outdoor temperature. Saturation pressu
 line between its rows, which can hide slight condensation. So give one at least every 5 °C, and
 every 1 °C if any place in the wall is over 95% humid.
 
+## Limits
+
+- **The usual report's vapor line is straight,** even where it's above saturation. ISO 13788 goes on
+  to bend it along the saturation curve. That doesn't change whether a wall condenses, but its zones
+  can be narrower than these.
+- **Saturation is straight between two rows.** That's above water's real curve, so it errs toward dry.
+  At 61% indoors, the wall in examples/block.wall is wet with a row every 1 °C, but dry with no
+  caution with one every 5 °C. With only its first and last rows it's dry even at 70%, and exits with
+  0 after a caution.
+- **Surfaces resist heat, but not vapor,** as in ISO 13788.
+- **A gap that's entered as a solid can be missed.** It's rejected if its name has only English words
+  for a gap, its sort, its size and its place, such as "Closed air gap 5 cm" or "Cavity behind brick".
+  It's also rejected if it has still air's values: a conductivity from 0.022 to 0.028, and a mu of at
+  most 1. Any other passes with no warning, such as "Stud cavity" with a conductivity of 0.03.
+- **A gap's stated resistance is taken at its word,** even if it was worked out from a conductivity.
+  A 50 mm gap with `resistance=2` gets a caution and a verdict, and with `resistance=1.7` no caution,
+  though an ordinary one has 0.18.
+- **A gap needn't state `mu` or `sd`.** So a `mu` that's misspelled and also lacks its `=`, as in
+  "gap Cavity my 5", passes as part of the name, and the gap gets air's.
+
 ## What's proved and what's tested
 
 The calculation uses exact fractions, so a profile that only touches saturation counts as wet.
@@ -100,4 +120,4 @@ Only tested:
   vary.
 - The charts. examples/block.report is one whole report, which the tests compare with.
 
-NOTES.md has the open questions about the spec.
+NOTES.md has the rules that must always hold, and the smaller ones that aren't given here.
