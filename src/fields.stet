@@ -17,6 +17,12 @@ pub table Field      | key: Str             | unit: Str | example: Str {
   resistance         | "resistance"         | ""        | "0.18"
   mu                 | "mu"                 | ""        | "10"
   sd                 | "sd"                 | "m"       | "2"
+  days               | "days"               | ""        | "31"
+  indoor             | "indoor"             | ""        | "20"
+  indoor_humidity    | "indoor-humidity"    | "%"       | "50"
+  outdoor            | "outdoor"            | ""        | "-5"
+  outdoor_humidity   | "outdoor-humidity"   | "%"       | "80"
+  water              | "water"              | "g"       | "500"
 }
 
 pub fn Field.sample(self) -> Text { "{@key}={@example}{@unit}" }

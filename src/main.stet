@@ -4,7 +4,6 @@
 import cli
 import io
 import system
-import ./fraction { plain }
 import ./report
 import ./survey { Survey }
 import ./wall_file { InvalidWall }
@@ -37,13 +36,8 @@ fn survey_file(contents: [u8]) -> Survey {
       :outdoor => wall.outdoor
     }
 
-    (lowest, highest) =
-      (wall.saturation.lowest_temperature(), wall.saturation.highest_temperature())
-    fail InvalidWall {
-      line: none,
-      message: "the saturation table runs from {plain(lowest)} °C to {plain(highest)} °C, "
-        + "but it has to cover the {beyond.side.name} air at {plain(air.temperature)} °C",
-    }
+    message = wall_file.explain_beyond_table(wall.saturation, beyond.side.name, air.temperature)
+    fail InvalidWall { line: none, message }
   }
 }
 

@@ -30,9 +30,21 @@ pub data Layer {
   vapor: VaporResistance,
 }
 
-// The layers go from indoors to outdoors.
-pub data Wall { indoor: Air, outdoor: Air, layers: List<Layer>, saturation: saturation.Table }
-  where layers.size > 0
+pub type Days = Int where it > 0
+
+// The air on one side of the wall during a season.
+pub data Weather { temperature: Figure, humidity: Percent }
+
+pub data Season { name: Text, days: Days, indoor: Weather, outdoor: Weather }
+
+pub data Wall {
+  indoor: Air,
+  outdoor: Air,
+  layers: List<Layer>,  // from indoors to outdoors
+  saturation: saturation.Table,
+  seasons: List<Season> = [],
+  water_limit: NonNegative? = none,  // g/m²
+} where layers.size > 0
 
 pub type MaterialError =
   | gap_with_conductivity

@@ -1,10 +1,11 @@
 // Reads a wall file. README.md describes its layout.
 import ./air_gaps
 import ./fields { Field, Fields, Mistake, mistake }
-import ./fraction { Figure, Positive, plain }
+import ./fraction { Figure, Positive, figure_scale, plain }
 import ./saturation { Row, Table, TableError }
 import ./wall {
-  Air, Kind, Layer, Material, MaterialError, NonNegative, Percent, VaporResistance, Wall,
+  Air, Days, Kind, Layer, Material, MaterialError, NonNegative, Percent, Season, VaporResistance,
+  Wall, Weather,
 }
 
 // There's no line for a mistake in the file as a whole.
@@ -30,6 +31,8 @@ type Draft {
   outdoor: Air? = none,
   layers: List<Layer> = [],
   rows: List<Row> = [],
+  seasons: List<Season> = [],
+  water_limit: NonNegative? = none,
 }
 
 pub fn parse(text: Str) -> Wall {
@@ -55,8 +58,11 @@ fn Draft.add(edit self, words: [Str]) {
     "solid" => @layers.push(parse_layer(:solid, rest))
     "gap" => @layers.push(parse_layer(:gap, rest))
     "saturation" => @rows.push(parse_row(rest))
+    "season" => @seasons.push(parse_season(rest))
+    "limit" if @water_limit is none => @water_limit = parse_limit(rest)
+    "limit" => fail mistake("there's already a limit line")
     else => fail mistake(
-      "a line begins with indoor, outdoor, solid, gap or saturation, not \"{keyword}\""
+      "a line begins with indoor, outdoor, solid, gap, saturation, season or limit, not \"{keyword}\""
     )
   }
 }
@@ -69,24 +75,54 @@ fn Draft.finish(self) -> Wall {
   }
 
   saturation = Table(@rows) catch e { fail mistake(explain_table(e)) }
-  Wall { indoor, outdoor, layers: @layers, saturation }
+  check_seasons(@seasons, saturation)
+  Wall {
+    indoor,
+    outdoor,
+    layers: @layers,
+    saturation,
+    seasons: @seasons,
+    water_limit: @water_limit,
+  }
+}
+
+// A file needn't have seasons, but any that it has must make up a year.
+fn check_seasons(seasons: [Season], table: Table) {
+  if seasons.is_empty() { return }
+
+  days = seasons.sum(season => season.days)
+  if days is not 365 | 366 { fail mistake("{rule_for_days}, but they total {days}") }
+  for season in seasons {
+    for (side, air) in [("indoor", season.indoor), ("outdoor", season.outdoor)] {
+      if not (table.lowest_temperature() <= air.temperature <= table.highest_temperature()) {
+        fail mistake("{explain_beyond_table(table, side, air.temperature)} in {season.name}")
+      }
+    }
+  }
 }
 
 fn parse_air(words: [Str]) -> Air {
   given = Fields.parse(words, [:temperature, :humidity, :surface_resistance])
   temperature = given.required(:temperature)
-  humidity =
-    Percent.of(given.required(:humidity)) else fail mistake("humidity must be from 0% to 100%")
+  humidity = percent(given, :humidity)
   surface_resistance = NonNegative.of(given.required(:surface_resistance))
     else fail mistake("surface-resistance can't be negative")
   Air { temperature, humidity, surface_resistance }
 }
 
-// The layer's name is all the words before its first field.
-fn parse_layer(kind: Kind, words: [Str]) -> Layer {
-  name_end = words.find_where(word => word.has('=')) else words.size
-  if name_end == 0 { fail mistake("a {kind.name} needs a name before its values") }
+fn percent(given: Fields, field: Field) -> Percent {
+  Percent.of(given.required(field)) else fail mistake("{field.key} must be from 0% to 100%")
+}
 
+// A name is all the words before the line's first field.
+fn find_name_end(keyword: Str, words: [Str]) -> Size {
+  end = words.find_where(word => word.has('=')) else words.size
+  if end == 0 { fail mistake("a {keyword} needs a name before its values") }
+  end
+}
+
+fn parse_layer(kind: Kind, words: [Str]) -> Layer {
+  name_end = find_name_end(kind.name, words)
   (name, values) = (words[..name_end].join(" "), words[name_end..])
   if kind is :gap { check_gap(name, values) }
 
@@ -148,6 +184,35 @@ fn parse_row(words: [Str]) -> Row {
   Row { temperature, pressure }
 }
 
+fn parse_season(words: [Str]) -> Season {
+  name_end = find_name_end("season", words)
+  given =
+    Fields.parse(words[name_end..], [:days, :indoor, :indoor_humidity, :outdoor, :outdoor_humidity])
+  Season {
+    name: words[..name_end].join(" "),
+    days: whole_days(given.required(:days)) else fail mistake(rule_for_days),
+    indoor: Weather {
+      temperature: given.required(:indoor),
+      humidity: percent(given, :indoor_humidity),
+    },
+    outdoor: Weather {
+      temperature: given.required(:outdoor),
+      humidity: percent(given, :outdoor_humidity),
+    },
+  }
+}
+
+fn whole_days(figure: Figure) -> Days? {
+  if figure.units % figure_scale == 0 { Days.of(figure.units / figure_scale) } else { none }
+}
+
+fn parse_limit(words: [Str]) -> NonNegative {
+  NonNegative.of(Fields.parse(words, [:water]).required(:water))
+    else fail mistake("water can't be negative")
+}
+
+const rule_for_days = "the seasons' days must be whole, above 0, and total 365 or 366"
+
 const why_gaps_differ =
   "Heat also crosses a gap by radiation and moving air, so thickness divided by "
     + "conductivity would overstate its insulation."
@@ -169,4 +234,10 @@ fn explain_table(error: TableError) -> Text {
     :falls(colder, warmer) => "saturation pressure rises with temperature, but the table's falls "
       + "from {plain(colder.temperature)} °C to {plain(warmer.temperature)} °C"
   }
+}
+
+pub fn explain_beyond_table(table: Table, side: Str, temperature: Figure) -> Text {
+  (lowest, highest) = (table.lowest_temperature(), table.highest_temperature())
+  "the saturation table runs from {plain(lowest)} °C to {plain(highest)} °C, "
+    + "but it has to cover the {side} air at {plain(temperature)} °C"
 }

@@ -15,8 +15,8 @@ const sample = """
 type Letter = u8 where 'a' <= it <= 'z'
 
 // Returns what's wrong with the sample once a part of it has been replaced.
-fn complaint(part: Str, replacement: Str) -> Text {
-  _ = parse(sample.replace(part, replacement)) catch e {
+fn complaint(part: Str, replacement: Str, text: Str = sample) -> Text {
+  _ = parse(text.replace(part, replacement)) catch e {
     return if e.line is some(line) { "{line}: {e.message}" } else { e.message }
   }
 
@@ -193,11 +193,90 @@ test "mistakes in the table" {
 
 test "mistakes in the file as a whole" {
   expect complaint("gap", "air")
-    == `6: a line begins with indoor, outdoor, solid, gap or saturation, not "air"`
+    == `6: a line begins with indoor, outdoor, solid, gap, saturation, season or limit, not "air"`
   expect parse(sample.replace("solid", "#").replace("gap", "#")) fails InvalidWall {
     line: none,
     message: "the wall has no layers; add a solid or a gap line",
   }
 
   expect parse("") fails InvalidWall { line: none, .. }
+}
+
+const year_lines = """
+  season Early  winter days=100 indoor=19.5 indoor-humidity=45% outdoor=-4 outdoor-humidity=85%
+  season Rest outdoor-humidity=70% outdoor=12 indoor-humidity=55% indoor=18 days=265
+  limit water=172.8g
+  """
+
+const year_sample = "{sample}\n{year_lines}"
+
+fn year_complaint(part: Str, replacement: Str) -> Text { complaint(part, replacement, year_sample) }
+
+test "seasons are read in order, with the limit" {
+  expect parse(year_sample) == Wall {
+    ..parse(sample),
+    seasons: [
+      Season {
+        name: "Early winter",
+        days: 100,
+        indoor: Weather { temperature: 19.5, humidity: 45 },
+        outdoor: Weather { temperature: -4, humidity: 85 },
+      },
+      Season {
+        name: "Rest",
+        days: 265,
+        indoor: Weather { temperature: 18, humidity: 55 },
+        outdoor: Weather { temperature: 12, humidity: 70 },
+      },
+    ],
+    water_limit: 172.8,
+  }
+}
+
+test "a wall may have seasons without a limit, or a limit without seasons" {
+  expect year_complaint(each("limit", "season"), "#") == "nothing"
+}
+
+test "leaving out any value of a season or the limit, or any letter of its key, rejects the wall" {
+  values = year_lines.words().filter(word => word.has('='))
+  expect values.size == 11
+  for value in values {
+    expect year_complaint(value, "") != "nothing"
+    for at in 0..=value.find_or_end('=') {
+      expect year_complaint(value, "{value[..at]}{value[at + 1..]}") != "nothing"
+    }
+  }
+}
+
+test "days are whole, above 0, and make up a year" {
+  rule = "the seasons' days must be whole, above 0, and total 365 or 366"
+  expect year_complaint("days=100", each("days=101", "days=100.0")) == "nothing"
+  expect year_complaint("days=100", each("days=0", "days=-1", "days=100.5")) == "10: {rule}"
+  expect year_complaint("days=100", "days=99") == "{rule}, but they total 364"
+  expect year_complaint("days=100", "days=102") == "{rule}, but they total 367"
+  expect year_complaint("days=100", "days=9000000000") == "{rule}, but they total 9000000265"
+}
+
+test "the table has to cover each season's airs" {
+  table_range = "the saturation table runs from -5 °C to 20 °C, but it has to cover the"
+  expect year_complaint(each("=18 ", "=12 "), each("=20 ", "=-5 ")) == "nothing"
+  expect year_complaint("indoor=18", "indoor=20.1") == "{table_range} indoor air at 20.1 °C in Rest"
+  expect year_complaint("outdoor=-4", "outdoor=-6")
+    == "{table_range} outdoor air at -6 °C in Early winter"
+}
+
+test "mistakes in a season" {
+  expect year_complaint("Rest", "") == "11: a season needs a name before its values"
+  expect year_complaint("45%", "101%") == "10: indoor-humidity must be from 0% to 100%"
+  expect year_complaint("85%", "-1%") == "10: outdoor-humidity must be from 0% to 100%"
+  expect year_complaint("85%", "0.85")
+    == "10: outdoor-humidity needs its unit, as in outdoor-humidity=80%"
+}
+
+test "mistakes in the limit" {
+  expect year_complaint("172.8g", "0g") == "nothing"
+  expect year_complaint("172.8g", "-1g") == "12: water can't be negative"
+  expect year_complaint("172.8g", "0.5") == "12: water needs its unit, as in water=500g"
+  expect year_complaint("172.8g", "0.5kg").starts_with(`12: "0.5k" isn't a number`)
+  expect year_complaint("172.8g", "1g\nlimit water=1g") == "13: there's already a limit line"
 }
