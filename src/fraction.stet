@@ -115,6 +115,20 @@ pub fn Fraction.is_at_most(self, other: Fraction) -> Bool {
 
 pub fn Fraction.is_below(self, other: Fraction) -> Bool { not other.is_at_most(self) }
 
+// Returns the same number in lowest terms, for one that's carried through many steps.
+pub fn Fraction.reduced(self) -> Fraction {
+  common = @numerator.magnitude.gcd(@denominator.magnitude).to_integer()
+  Fraction {
+    numerator: divide_exactly(@numerator, common),
+    denominator: divide_exactly(@denominator, common),
+  }
+}
+
+fn divide_exactly(number: Integer, divisor: Integer) -> Integer {
+  division = number.div_rem_floor(divisor) else panic("a common divisor isn't zero")
+  division.quotient
+}
+
 pub fn smaller(a: Fraction, b: Fraction) -> Fraction {
   claim result == a or result == b
   claim every x: Exact {

@@ -30,3 +30,9 @@ test "a total is exact" {
   expect total([Fraction(1, 6), Fraction(1, 3), Fraction(1, 2)]).to_fixed(20)
     == "1.00000000000000000000"
 }
+
+test "a reduced fraction has the same value, in lowest terms" (numerator: i16, denominator: u8) {
+  (top, bottom) = (Int(numerator), Int(denominator) + 1)
+  common = top.gcd(bottom)
+  expect Fraction(top, bottom).reduced() == Fraction(top / common, bottom / common)
+}
