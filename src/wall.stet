@@ -46,6 +46,20 @@ pub data Wall {
   water_limit: NonNegative? = none,  // g/m²
 } where layers.size > 0
 
+// Returns the wall between this season's airs. The surface resistances stay as they are.
+pub fn Wall.in_season(self, season: Season) -> Wall {
+  Wall {
+    indoor: @indoor.in_weather(season.indoor),
+    outdoor: @outdoor.in_weather(season.outdoor),
+    layers: @layers,
+    saturation: @saturation,
+  }
+}
+
+fn Air.in_weather(self, weather: Weather) -> Air {
+  Air { ..self, temperature: weather.temperature, humidity: weather.humidity }
+}
+
 pub type MaterialError =
   | gap_with_conductivity
   | gap_without_resistance
