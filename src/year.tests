@@ -1,0 +1,48 @@
+import ./samples { bare_air, season_of, solid, wall_of }
+import ./wall { Days, Season }
+
+// The joint gains 2.0736 g/m² on a day of winter, and loses 3.1104 on one of spring.
+fn winter(days: Days) -> Season { season_of(days, (20, 70), (0, 80)) }
+fn spring(days: Days) -> Season { season_of(days, (10, 90), (10, 90)) }
+
+fn year_of(seasons: [Season], limit: NonNegative = 1000) -> Year {
+  wall = wall_of(bare_air(5, 5), bare_air(5, 5), [solid(100, 0.1, 10), solid(100, 0.1, 20)])
+  Year(Wall { ..wall, seasons: copy seasons }, limit)
+}
+
+fn Year.totals(self) -> List<Text> { @ends.map(end => end.total.to_fixed(3)) }
+
+test "the second year starts with what the first one left" {
+  year = year_of([winter(50), spring(265), winter(50)])
+  expect year.totals() == ["207.360", "0.000", "103.680"]
+  expect year.ends.map(end => end.condenses) == [true, false, true]
+  expect year.peaks.map(peak => (peak.site, peak.amount.to_fixed(3))) == [(:joint(0), "207.360")]
+}
+
+test "a wall that dries on the year's last day dries out" {
+  expect year_of([winter(219), spring(146)]).verdict == :dries_out
+  expect year_of([winter(220), spring(146)]).verdict == :never_dries
+}
+
+test "a wall that never dries is told so, whatever its limit" {
+  year = year_of([winter(365)], each(0, 9000))
+  expect year.totals() == ["1513.728"] and year.verdict == :never_dries
+}
+
+test "a total may reach the limit, but not pass it by any amount" {
+  expect year_of([winter(100), spring(265)], 207.36).verdict == :dries_out
+  expect year_of([winter(100), spring(265)], 207.359999999).verdict == :over_the_limit
+}
+
+test "a wall with no condensation meets a limit of 0" {
+  year = year_of([spring(365)], 0)
+  expect year.peaks.is_empty() and year.verdict == :no_condensation
+}
+
+test "a wet surface leaves no amounts, and the first such season is named" {
+  fog = Season { ..season_of(5, (20, 50), (0, 100)), name: "Fog" }
+  steam = Season { ..season_of(5, (20, 100), (0, 50)), name: "Steam" }
+  expect year_of([winter(355), fog, steam])
+    == Year { ends: [], peaks: [], verdict: :surface_condensation("Fog") }
+  expect year_of([steam, winter(355), fog]).verdict == :surface_condensation("Steam")
+}
