@@ -1,16 +1,22 @@
-// wall-profiler FILE
+// wall-profiler [--year] FILE
 //
-// Reads a wall file, and prints its profiles and where water condenses in it.
+// Reads a wall file, and prints its profiles and where water condenses in it, or how much water it
+// holds through a year.
 import cli
 import io
 import system
 import ./report
 import ./survey { Survey }
+import ./wall { Wall }
 import ./wall_file { InvalidWall }
+import ./year { Year }
+import ./year_report
 
 // Shows temperature and vapor pressure through a layered wall, and where water condenses in it.
 // Exits with 0 if the wall is dry, 1 if water condenses, and 2 if the file is rejected.
+// With --year, 0 also means that the wall dries out and stays within its limit.
 data Options {
+  year: Bool,            // follow the water through the file's seasons
   file: cli.FileOrDash,  // the wall file, or - for standard input
 }
 
@@ -41,6 +47,23 @@ fn survey_file(contents: [u8]) -> Survey {
   }
 }
 
+fn follow_year(wall: Wall) -> Year {
+  if wall.seasons.is_empty() {
+    fail InvalidWall {
+      line: none,
+      message: "--year needs seasons that total 365 or 366 days, as in season January days=31 "
+        + "indoor=20 indoor-humidity=50% outdoor=-5 outdoor-humidity=80%",
+    }
+  }
+
+  limit = wall.water_limit else fail InvalidWall {
+    line: none,
+    message: "--year needs a limit line, as in limit water=500g",
+  }
+
+  Year(wall, limit)
+}
+
 // Prints the message on standard error, with any control characters escaped.
 fn stop(outcome: Outcome, message: Str) -> u8 {
   claim result == outcome.exit_code
@@ -48,23 +71,60 @@ fn stop(outcome: Outcome, message: Str) -> u8 {
   io.report(outcome.exit_code, "wall-profiler: {system.unquoted_line(message)}")
 }
 
+fn reject(error: InvalidWall) -> u8 {
+  stop(
+    :rejected,
+    if error.line is some(line) { "line {line}: {error.message}" } else { error.message },
+  )
+}
+
+fn print(text: Str, verdict: Outcome) -> u8 {
+  io.write_stdout(text) catch e { return stop(:output_lost, "the report is incomplete: {e}") }
+  verdict.exit_code
+}
+
 fn main() -> u8 {
   // A file that's rejected gets no report, and never the exit code of a verdict.
-  claim if survey_file failed _ { result == 2 and io.write_stdout never called }
+  claim if survey_file failed _ or follow_year failed _ {
+    result == 2 and io.write_stdout never called
+  }
 
   // The exit code gives the verdict, but only once the report has been written.
   claim every survey_file(_) returned survey {
     verdict = if survey.has_wet_place() { 1 } else { 0 }
+    if follow_year never called {
+      result == if io.write_stdout returned _ { verdict } else { 3 }
+    }
+  }
+
+  claim every follow_year(_) returned year {
+    verdict = if year.verdict is :dries_out | :no_condensation { 0 } else { 1 }
     result == if io.write_stdout returned _ { verdict } else { 3 }
+  }
+
+  // The year is followed exactly when it's asked for.
+  claim every cli.read<Options>(_) returned options {
+    if survey_file returned _ { options.year == follow_year called }
   }
 
   // No file passes as dry, or as wet, without being surveyed. Only --help exits with 0 otherwise.
   claim if cli.report never called and result <= 1 { survey_file returned _ }
 
-  // The report that's printed is that survey's.
+  // The report that's printed is that survey's, or that of its wall's year.
   claim before io.write_stdout(printed) {
     any survey_file(_) returned survey {
-      any report.write(given) returned text { given == survey and printed == text.bytes }
+      if follow_year never called {
+        any report.write(given) returned text { given == survey and printed == text.bytes }
+      } else {
+        any follow_year(followed) returned year {
+          any year_report.write(wall, given) returned text {
+            followed == survey.wall
+              and wall == survey.wall
+              and given == year
+              and printed == text.bytes
+          }
+        }
+      }
     }
   }
 
@@ -73,16 +133,12 @@ fn main() -> u8 {
     return stop(:rejected, "{e}")
   }
 
-  survey = survey_file(contents) catch e {
-    return stop(
-      :rejected,
-      if e.line is some(line) { "line {line}: {e.message}" } else { e.message },
-    )
+  // Both reports start from this, so that they reject the same mistakes.
+  survey = survey_file(contents) catch e { return reject(e) }
+  if options.year {
+    year = follow_year(survey.wall) catch e { return reject(e) }
+    print(year_report.write(survey.wall, year), if year.verdict.passes() { :dry } else { :wet })
+  } else {
+    print(report.write(survey), if survey.has_condensation() { :wet } else { :dry })
   }
-
-  io.write_stdout(report.write(survey)) catch e {
-    return stop(:output_lost, "the report is incomplete: {e}")
-  }
-
-  if survey.has_condensation() { Outcome.wet.exit_code } else { Outcome.dry.exit_code }
 }

@@ -5,9 +5,15 @@ import server/scenarios { CommandResult, run_command, start_command }
 const block: [u8] = embed "../examples/block.wall"
 const block_report: [u8] = embed "../examples/block.report"
 const cavity: [u8] = embed "../examples/cavity.wall"
+const twelve_months: [u8] = embed "../examples/year.wall"
 
 fn with_tool(scene: fn()) {
-  scenarios.run(main, autostart: false, files: [("block", block), ("cavity", cavity)], scene)
+  scenarios.run(
+    main,
+    autostart: false,
+    files: [("block", block), ("cavity", cavity), ("year", twelve_months)],
+    scene,
+  )
 }
 
 fn rejection(message: Str) -> CommandResult {
@@ -110,7 +116,7 @@ test "a file that can't be read is rejected" with scenarios {
 
 test "a report that nobody receives gives no verdict" with scenarios {
   with_tool(() => {
-    process = start_command("cavity")
+    process = start_command(each("cavity", "--year year"))
     process.close_output()
     expect process.wait_for_exit(1m) == 3
   })
@@ -124,5 +130,66 @@ test "a damaged file doesn't crash or hang the program" (position: u16, new_byte
   _ = tasks.isolated(limits: tasks.Limits { cpu: :total(1s), memory: 1 << 28 }, () => {
     survey = survey_file(input) catch _ { return 0 }
     report.write(survey).size
+  })
+}
+
+test "--year follows the example through its twelve months" with scenarios {
+  with_tool(() => {
+    expect run_command("--year year") == CommandResult {
+      exit_code: 0,
+      stdout: """
+        January: 35.3 g/m², condenses
+        February: 45.4 g/m², condenses
+        March: 7.5 g/m²
+        April: 0.0 g/m²
+        May: 0.0 g/m²
+        June: 0.0 g/m²
+        July: 0.0 g/m²
+        August: 0.0 g/m²
+        September: 0.0 g/m²
+        October: 0.0 g/m²
+        November: 0.0 g/m²
+        December: 13.2 g/m², condenses
+        Between 3. Mineral wool and 4. OSB: up to 45.4 g/m²
+        DRIES OUT
+
+        """,
+    }
+  })
+}
+
+test "the usual report is the same with seasons, a limit, both or neither" with scenarios {
+  with_tool(() => {
+    bare = run_command("-", input: twelve_months.replace("season ", "#").replace("limit ", "#"))
+    expect bare.exit_code == 1 and bare.stdout.starts_with("LAYERS")
+    expect run_command("year") == bare
+    expect run_command("-", input: twelve_months.replace(each("season ", "limit "), "#")) == bare
+  })
+}
+
+test "--year needs seasons and a limit" with scenarios {
+  with_tool(() => {
+    expect run_command("--year -", input: twelve_months.replace("limit ", "#"))
+      == rejection("--year needs a limit line, as in limit water=500g")
+    expect run_command("--year -", input: twelve_months.replace("season ", "#")) == rejection(
+      "--year needs seasons that total 365 or 366 days, as in season January days=31 indoor=20 "
+        + "indoor-humidity=50% outdoor=-5 outdoor-humidity=80%"
+    )
+  })
+}
+
+test "both reports reject the same mistakes" with scenarios {
+  (part, mistake) = each(
+    ("season February", "#"),
+    ("days=28", "days=28.5"),
+    ("outdoor=-1 ", "outdoor=-11 "),
+    ("temperature=-5", "temperature=-11"),
+    ("water=500g", "water=500"),
+    ("resistance=0.18", "conductivity=0.025"),
+  )
+  with_tool(() => {
+    usual = run_command("-", input: twelve_months.replace(part, mistake))
+    expect usual.exit_code == 2 and usual.stdout == ""
+    expect run_command("--year -", input: twelve_months.replace(part, mistake)) == usual
   })
 }

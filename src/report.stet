@@ -9,7 +9,7 @@ import ./ramp { is_in_layer }
 import ./saturation { Table }
 import ./span { Span }
 import ./survey { LayerSurvey, Reading, Survey }
-import ./wall { Air }
+import ./wall { Air, Wall }
 
 // The verdict comes last, so that it's still on the screen when the command ends.
 pub fn write(survey: Survey) -> Text {
@@ -19,7 +19,7 @@ pub fn write(survey: Survey) -> Text {
     layer_table(survey),
     profile_table(survey),
     charts.draw(survey),
-    caution_lines(survey) + verdict(survey),
+    caution_lines(survey.wall, cautions.about_table(survey.wall)) + verdict(survey),
   ].join("\n")
 }
 
@@ -39,7 +39,7 @@ fn layer_table(survey: Survey) -> Text {
 
     thickness = Fraction.from_figure(layer.thickness).to_fixed(2)
     rows.push([
-      title(survey, index),
+      title(wall, index),
       kind,
       thickness,
       thermal[index + 1].to_fixed(3),
@@ -66,7 +66,7 @@ fn profile_table(survey: Survey) -> Text {
     air_row("Indoor air", survey.wall.indoor, survey.profile.indoor_vapor, table),
   ]
   for index, layer in survey.layers {
-    rows.push([title(survey, index)])
+    rows.push([title(survey.wall, index)])
     rows.append(layer_rows(layer, table))
   }
 
@@ -121,12 +121,12 @@ fn reading_row(label: Str, depth: Str, reading: Reading) -> List<Text> {
   ]
 }
 
-fn caution_lines(survey: Survey) -> Text {
+pub fn caution_lines(wall: Wall, about_table: Text?) -> Text {
   var text = ""
-  if cautions.about_table(survey.wall) is some(caution) { text.add("CAUTION: {caution}\n") }
-  for index, layer in survey.wall.layers {
+  if about_table is some(caution) { text.add("CAUTION: {caution}\n") }
+  for index, layer in wall.layers {
     if cautions.about_layer(layer) is some(caution) {
-      text.add("CAUTION: {title(survey, index)}: {caution}\n")
+      text.add("CAUTION: {title(wall, index)}: {caution}\n")
     }
   }
 
@@ -146,7 +146,7 @@ fn verdict(survey: Survey) -> Text {
     "CONDENSATION: vapor pressure reaches saturation at these depths from the inner surface.\n"
   for index, layer in survey.layers {
     for zone in layer.zones {
-      text.add("  {title(survey, index)}: {describe_zone(layer, zone)}\n")
+      text.add("  {title(survey.wall, index)}: {describe_zone(layer, zone)}\n")
     }
   }
 
@@ -169,6 +169,6 @@ fn describe_zone(layer: LayerSurvey, zone: Span) -> Text {
 fn millimeters(layer: LayerSurvey, place: Fraction) -> Text { layer.depth.at(place).to_fixed(2) }
 
 // Layers are numbered, since two may have the same name.
-fn title(survey: Survey, index: Int) -> Text {
-  "{index + 1}. {printf.replace_control_chars(survey.wall.layers[index].name)}"
+pub fn title(wall: Wall, index: Int) -> Text {
+  "{index + 1}. {printf.replace_control_chars(wall.layers[index].name)}"
 }

@@ -11,6 +11,8 @@ pub type Verdict =
   | dries_out
   | no_condensation
 
+pub fn Verdict.passes(self) -> Bool { self is :dries_out | :no_condensation }
+
 // Amounts are in g/m².
 pub data SeasonEnd { name: Text, total: Fraction, condenses: Bool }
 
