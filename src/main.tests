@@ -193,3 +193,187 @@ test "both reports reject the same mistakes" with scenarios {
     expect run_command("--year -", input: twelve_months.replace(part, mistake)) == usual
   })
 }
+
+// The cases from here on came with the ticket for --year.
+const airs = """
+  indoor temperature=20 humidity=50% surface-resistance=0.13
+  outdoor temperature=0 humidity=80% surface-resistance=0.04
+  """
+
+const rows = """
+  saturation -10 259
+  saturation -5 401
+  saturation 0 611
+  saturation 5 872
+  saturation 10 1227
+  saturation 15 1704
+  saturation 20 2337
+  """
+
+const lining_and_board = """
+  indoor temperature=20 humidity=50% surface-resistance=0
+  outdoor temperature=0 humidity=80% surface-resistance=0
+  solid Lining thickness=100mm conductivity=0.1 sd=1m
+  solid Board thickness=100mm conductivity=0.1 sd=2m
+  saturation 0 500
+  saturation 5 700
+  saturation 10 1000
+  saturation 15 1500
+  saturation 20 2000
+  """
+
+fn expect_year(wall: Str, exit_code: u8, lines: [Str]) {
+  with_tool(() => {
+    expect run_command("--year -", input: wall.bytes)
+      == CommandResult { exit_code, stdout: "{lines.join("\n")}\n" }
+  })
+}
+
+test "water lingers after its season, and may just reach the limit" with scenarios {
+  wall = """
+    {lining_and_board}
+    season Winter days=100 indoor=20 indoor-humidity=70% outdoor=0 outdoor-humidity=80%
+    season Early spring days=20 indoor=20 indoor-humidity=60% outdoor=0 outdoor-humidity=80%
+    season Summer days=245 indoor=20 indoor-humidity=50% outdoor=20 outdoor-humidity=50%
+    limit water=172.8g
+    """
+  expect_year(wall, 0, [
+    "Winter: 172.8 g/m², condenses",
+    "Early spring: 138.3 g/m²",
+    "Summer: 0.0 g/m²",
+    "Between 1. Lining and 2. Board: up to 172.8 g/m²",
+    "DRIES OUT",
+  ])
+}
+
+test "a season that only touches saturation condenses, and leaves no water" with scenarios {
+  wall = """
+    {lining_and_board}
+    season Winter days=100 indoor=20 indoor-humidity=65% outdoor=0 outdoor-humidity=80%
+    season Summer days=265 indoor=20 indoor-humidity=50% outdoor=20 outdoor-humidity=50%
+    limit water=0g
+    """
+  expect_year(wall, 0, ["Winter: 0.0 g/m², condenses", "Summer: 0.0 g/m²", "DRIES OUT"])
+}
+
+test "water stays at its depth inside a layer" with scenarios {
+  wall = """
+    {airs}
+    solid Plaster thickness=15mm conductivity=0.5 mu=10
+    solid Aerated concrete thickness=300mm conductivity=0.12 mu=8
+    {rows}
+    season Frost days=60 indoor=20 indoor-humidity=70% outdoor=-10 outdoor-humidity=80%
+    season Thaw days=30 indoor=20 indoor-humidity=65% outdoor=-4 outdoor-humidity=85%
+    season Spring days=5 indoor=20 indoor-humidity=60% outdoor=2 outdoor-humidity=80%
+    season Summer days=270 indoor=20 indoor-humidity=55% outdoor=15 outdoor-humidity=70%
+    limit water=500g
+    """
+  expect_year(wall, 0, [
+    "Frost: 109.2 g/m², condenses",
+    "Thaw: 41.1 g/m²",
+    "Spring: 3.3 g/m²",
+    "Summer: 0.0 g/m²",
+    "Inside 2. Aerated concrete: up to 109.2 g/m²",
+    "DRIES OUT",
+  ])
+}
+
+test "each joint has its own peak, and the limit is on the total" with scenarios {
+  wall = """
+    {airs}
+    solid Gypsum thickness=12.5mm conductivity=0.25 mu=8
+    solid Retarder thickness=0.2mm conductivity=0.33 sd=5m
+    solid Wool thickness=140mm conductivity=0.04 mu=1
+    solid OSB thickness=12mm conductivity=0.13 mu=50
+    gap Cavity thickness=50mm resistance=0.18
+    solid Tiles thickness=20mm conductivity=1 sd=6m
+    {rows}
+    season Winter days=120 indoor=20 indoor-humidity=55% outdoor=-8 outdoor-humidity=85%
+    season Spring days=25 indoor=20 indoor-humidity=50% outdoor=12 outdoor-humidity=70%
+    season Summer days=100 indoor=20 indoor-humidity=55% outdoor=17 outdoor-humidity=70%
+    season Autumn days=121 indoor=20 indoor-humidity=50% outdoor=10 outdoor-humidity=80%
+    limit water=300g
+    """
+  expect_year(wall, 1, [
+    "Winter: 337.2 g/m², condenses",
+    "Spring: 280.0 g/m²",
+    "Summer: 0.0 g/m²",
+    "Autumn: 0.0 g/m²",
+    "Between 3. Wool and 4. OSB: up to 185.5 g/m²",
+    "Between 5. Cavity and 6. Tiles: up to 154.7 g/m²",
+    "OVER THE LIMIT",
+  ])
+}
+
+test "a wall that never dries gets its cautions before the verdict" with scenarios {
+  wall = """
+    {airs}
+    solid Gypsum thickness=12.5mm conductivity=0.25 mu=8
+    solid Wool thickness=140mm conductivity=0.04 mu=1
+    gap Void thickness=25mm resistance=1
+    solid Steel thickness=1mm conductivity=50 sd=1500m
+    saturation -10 259
+    saturation 0 611
+    saturation 5 872
+    saturation 10 1227
+    saturation 15 1704
+    saturation 20 2337
+    season Summer days=165 indoor=20 indoor-humidity=55% outdoor=12 outdoor-humidity=70%
+    season Winter days=200 indoor=20 indoor-humidity=50% outdoor=-5 outdoor-humidity=80%
+    limit water=100000g
+    """
+  expect_year(wall, 1, [
+    "Summer: 7973.0 g/m²",
+    "Winter: 17441.4 g/m², condenses",
+    "Between 3. Void and 4. Steel: up to 17441.4 g/m²",
+    "CAUTION: The saturation table jumps from -10 °C to 0 °C. A straight line between such rows "
+      + "is too high, and can hide condensation. Give a row at least every 5 °C.",
+    "CAUTION: 3. Void: its resistance is as high as still air's conductivity would give. "
+      + "Check that it allows for radiation and moving air.",
+    "NEVER DRIES",
+  ])
+}
+
+test "surface condensation takes the place of the amounts" with scenarios {
+  wall = """
+    {airs}
+    solid Concrete thickness=150mm conductivity=2.3 mu=100
+    {rows}
+    season Summer days=200 indoor=20 indoor-humidity=50% outdoor=15 outdoor-humidity=70%
+    season Autumn days=65 indoor=20 indoor-humidity=70% outdoor=0 outdoor-humidity=80%
+    season Winter days=100 indoor=20 indoor-humidity=70% outdoor=-10 outdoor-humidity=80%
+    limit water=500g
+    """
+  expect_year(wall, 1, ["SURFACE CONDENSATION in Autumn"])
+}
+
+// The example has this wall and these months, but for its vapor barrier.
+test "a year that begins in January carries December's water" with scenarios {
+  wall =
+    twelve_months.utf8_lossy().replace("solid  Vapor barrier", "#").replace("Mineral wool", "Wool")
+  expect_year(wall, 1, [
+    "January: 1666.4 g/m², condenses",
+    "February: 2266.7 g/m², condenses",
+    "March: 2670.2 g/m², condenses",
+    "April: 2579.4 g/m²",
+    "May: 1744.2 g/m²",
+    "June: 155.9 g/m²",
+    "July: 0.0 g/m²",
+    "August: 0.0 g/m²",
+    "September: 0.0 g/m²",
+    "October: 0.0 g/m²",
+    "November: 324.1 g/m², condenses",
+    "December: 944.6 g/m², condenses",
+    "Between 2. Wool and 3. OSB: up to 2670.2 g/m²",
+    "OVER THE LIMIT",
+  ])
+}
+
+test "a year with a month missing is rejected" with scenarios {
+  with_tool(() => {
+    wall = twelve_months.replace("sd=2m", "sd=50m").replace("season February", "#")
+    expect run_command("--year -", input: wall) == rejection(
+      "the seasons' days must be whole, above 0, and total 365 or 366, but they total 337"
+    )
+  })
+}
