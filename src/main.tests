@@ -194,6 +194,35 @@ test "both reports reject the same mistakes" with scenarios {
   })
 }
 
+test "the most extreme numbers give a year report" with scenarios {
+  (least, most) = ("0.000000001", "9223372036.854775807")
+  (thickness, resistance) = (each(least, most), each(least, most))
+  with_tool(() => {
+    result = run_command("--year -", input: """
+      indoor temperature=0 humidity=0% surface-resistance=0
+      outdoor temperature=0 humidity=0% surface-resistance=0
+      gap A thickness={thickness}mm resistance={most} mu={resistance}
+      gap B thickness={thickness}mm resistance={least} mu={resistance}
+      saturation -273.15 {least}
+      saturation {most} {most}
+      season All days=366 indoor={most} indoor-humidity=99% outdoor=-273.15 outdoor-humidity=0%
+      limit water={most}g
+      """)
+    expect result.exit_code == 1 and result.stdout.ends_with("\nNEVER DRIES\n")
+  })
+}
+
+test "a damaged file doesn't crash or hang --year" (position: u16, new_byte: u8?) {
+  var input = copy twelve_months
+  index = Int(position) % input.size
+  if new_byte is some(byte) { input[index] = byte } else { input.truncate(index) }
+  _ = tasks.isolated(limits: tasks.Limits { cpu: :total(1s), memory: 1 << 28 }, () => {
+    wall = survey_file(input).wall catch _ { return 0 }
+    year = follow_year(wall) catch _ { return 0 }
+    year_report.write(wall, year).size
+  })
+}
+
 // The cases from here on came with the ticket for --year.
 const airs = """
   indoor temperature=20 humidity=50% surface-resistance=0.13

@@ -262,3 +262,40 @@ test "the drawn walls get every verdict, and some have water at many sites" {
 
   expect years.count(year => year.peaks.size >= 3) >= 10
 }
+
+// The limit is the wall's highest total, rounded either way, where the least change would show.
+fn close_limit(wall: Wall, rounding: Round) -> NonNegative {
+  var highest = Fraction(0)
+  for end in Year(wall, 0).ends { highest = fraction.larger(highest, end.total) }
+  Figure.read(highest.to_fixed(9, rounding)) else panic("a drawn wall holds less than 9 billion g")
+}
+
+test "starting the list at another season never changes the verdict" (seed: u64) {
+  wall = draw_wall(seed)
+  limit = close_limit(wall, each(:floor, :ceiling))
+  verdict = Year(wall, limit).verdict
+  for start in 1..wall.seasons.size {
+    turned = Year(Wall { ..wall, seasons: wall.seasons[start..] + wall.seasons[..start] }, limit)
+
+    // Another season may now be the first with a wet surface.
+    expect if verdict is :surface_condensation(_) {
+      turned.verdict is :surface_condensation(_)
+    } else {
+      turned.verdict == verdict
+    }
+  }
+}
+
+test "splitting a season in two never changes the verdict" (seed: u64, cut: u16) {
+  wall = draw_wall(seed)
+  limit = close_limit(wall, each(:floor, :ceiling))
+  verdict = Year(wall, limit).verdict
+  for index, season in wall.seasons {
+    if season.days == 1 { continue }
+    first_days = 1 + Int(cut) % (season.days - 1)
+    var seasons = wall.seasons
+    seasons[index].days = season.days - first_days
+    seasons.insert(index, Season { ..season, days: first_days })
+    expect Year(Wall { ..wall, seasons }, limit).verdict == verdict
+  }
+}
