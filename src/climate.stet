@@ -1,7 +1,8 @@
 // What one season does to a wall, plotted against vapor resistance from the inner surface, in m.
 import ./condensation
-import ./curve { Curve, Point }
+import ./curve { Curve }
 import ./fraction { Fraction }
+import ./point { Point }
 import ./survey { Survey }
 import ./wall { Days, Season, Wall }
 

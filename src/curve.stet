@@ -1,13 +1,10 @@
 // Curves that are made of straight pieces, and the tight string that runs below one.
 import ./fraction { Fraction }
-
-pub data Point { x: Fraction, y: Fraction }
+import ./point { Point, bends_up, is_upward_bend, shortcut_is_lower, slope }
 
 // It runs straight from each point to the next.
 pub data Curve { points: List<Point> }
   where points.size >= 2 and every i in 1..points.size { points[i - 1].x.is_below(points[i].x) }
-
-fn slope(from: Point, to: Point) -> Fraction { to.y.minus(from.y).over(to.x.minus(from.x)) }
 
 pub fn Curve.first(self) -> Point { @points[0] }
 pub fn Curve.last(self) -> Point { @points[@points.size - 1] }
@@ -55,25 +52,97 @@ pub fn Curve.with_ends(take self, first: Fraction, last: Fraction) -> Curve {
   var points = take @points
   points[0].y = first
   points[points.size - 1].y = last
+
+  // allow(slow-guard): it costs less than the sum that made the curve.
   Curve { points }
 }
 
-// Returns a string that's tied to the curve's ends and pulled tight below it, which is the curve's
-// lower convex hull. Between its ends, it has a point only where it bends.
+pub spec fn only_bends_up(points: [Point]) -> Bool {
+  every i in 2..points.size { is_upward_bend(points[i - 2], points[i - 1], points[i]) }
+}
+
+// The piece runs from one of the points to a later one, and passes over none of them.
+pub spec fn is_piece_below(from: Point, to: Point, points: [Point]) -> Bool {
+  points.has(from)
+    and points.has(to)
+    and from.precedes(to)
+    and every point in points { not point.is_under(from, to) }
+}
+
+pub spec fn runs_below(path: [Point], points: [Point]) -> Bool {
+  every i in 1..path.size { is_piece_below(path[i - 1], path[i], points) }
+}
+
+// The string is tied to the curve's ends and is never above its points. It bends only upward, and
+// only where one of them presses it down.
+pub spec fn is_tight_below(string: Curve, curve: Curve) -> Bool {
+  string.first() == curve.first()
+    and string.last() == curve.last()
+    and only_bends_up(string.points)
+    and runs_below(string.points, curve.points)
+}
+
+// Returns the curve's lower convex hull. Between its ends, it has a point only where it bends.
 pub fn Curve.tight_string(self) -> Curve {
-  var string = List<Point>()
-  for point in @points {
+  claim is_tight_below(result, self)
+
+  var string: List<Point> = [@points[0]]
+  for index in 1..@points.size {
+    invariant string.size > 0
+      and string[0] == @points[0]
+      and string[string.size - 1] == @points[index - 1]
+    invariant only_bends_up(string) and runs_below(string, @points)
+
+    next = @points[index]
+    prove every i in 0..@points.size { not @points[i].is_under(@points[index - 1], next) } by {
+      is_not_over_itself(self, index, i)
+    }
+
     while string.size >= 2
-        and not bends_up(string[string.size - 2], string[string.size - 1], point) {
+        and not bends_up(string[string.size - 2], string[string.size - 1], next) {
+      invariant string.size > 0 and string[0] == @points[0]
+      invariant only_bends_up(string) and runs_below(string, @points)
+      invariant is_piece_below(string[string.size - 1], next, @points)
+
+      prove is_piece_below(string[string.size - 2], next, @points) by {
+        piece_stays_below(string[string.size - 2], string[string.size - 1], next, @points)
+      }
+
       string.truncate(string.size - 1)
     }
 
-    string.push(point)
+    string.push(next)
   }
 
   Curve { points: string }
 }
 
-fn bends_up(before: Point, at: Point, after: Point) -> Bool {
-  slope(before, at).is_below(slope(at, after))
+proof fn piece_stays_below(a: Point, b: Point, c: Point, points: [Point]) {
+  require is_piece_below(a, b, points), is_piece_below(b, c, points), not is_upward_bend(a, b, c)
+  claim is_piece_below(a, c, points)
+
+  shortcut_is_lower(a, b, c, a)
+  prove every point in points { not point.is_under(a, c) } by { shortcut_is_lower(a, b, c, point) }
+}
+
+proof fn is_not_over_itself(curve: Curve, end: Int, other: Int) {
+  require 1 <= end < curve.points.size, 0 <= other < curve.points.size
+  claim not curve.points[other].is_under(curve.points[end - 1], curve.points[end])
+
+  if other < end - 1 { points_ascend(curve, other, end - 1) }
+  if end < other { points_ascend(curve, end, other) }
+}
+
+proof fn points_ascend(curve: Curve, earlier: Int, later: Int) {
+  require 0 <= earlier < later < curve.points.size
+  claim curve.points[earlier].precedes(curve.points[later])
+
+  if earlier < later - 1 {
+    points_ascend(curve, earlier, later - 1)
+    fraction.order_of_three(
+      curve.points[earlier].x.exact(),
+      curve.points[later - 1].x.exact(),
+      curve.points[later].x.exact(),
+    )
+  }
 }

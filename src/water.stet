@@ -10,14 +10,17 @@
 // depth was above. The new exposure is thus a tight string below the old one plus the season's days
 // of saturation. year_model.tests redraws the line at each moment instead, and gets the same.
 import ./climate { Climate }
-import ./curve { Curve, Point }
+import ./curve { Curve, is_tight_below, only_bends_up }
 import ./fraction { Figure, Fraction }
+import ./point { Point }
 
 // Still air passes this many g/m² a day, for a fall of 1 Pa over 1 m.
 const permeability: Figure = 0.01728
 
 // It's plotted against vapor resistance from the inner surface.
 pub type Water { exposure: Curve }
+  // No depth has less than none.
+  claim only_bends_up(@exposure.points)
 
 // Layers are counted from 0.
 pub type Site = inside(layer: Size) | joint(after_layer: Size)
@@ -32,6 +35,9 @@ pub fn Water.dry(resistance: Fraction) -> Water {
 
 pub fn Water.after(self, climate: Climate) -> Water {
   require not climate.wets_surface()
+
+  // Over the season, the vapor line is never above saturation, and is at it where water is left.
+  claim is_tight_below(result.exposure, @most_exposure(climate))
 
   Water { exposure: @most_exposure(climate).tight_string() }
 }
