@@ -16,6 +16,10 @@ pub data Climate {
 }
 
 pub fn Climate.new(wall: Wall, season: Season) -> Climate {
+  claim any Survey.new(given) returned survey {
+    given == wall.in_season(season) and result.condenses == survey.has_wet_place()
+  }
+
   survey = Survey(wall.in_season(season)) catch _ {
     panic("a file is rejected unless its table covers every season")
   }

@@ -48,6 +48,12 @@ fn survey_file(contents: [u8]) -> Survey {
 }
 
 fn follow_year(wall: Wall) -> Year {
+  claim if succeeds {
+    any Year.new(given, most) returned year {
+      given == wall and wall.water_limit == most and result == year
+    }
+  }
+
   if wall.seasons.is_empty() {
     fail InvalidWall {
       line: none,

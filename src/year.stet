@@ -1,6 +1,6 @@
 // Follows the water through a year, and gives the verdict.
 import ./climate { Climate }
-import ./fraction { Fraction }
+import ./fraction { Fraction, exactly, whole }
 import ./wall { NonNegative, Wall }
 import ./water { Site, Water }
 
@@ -28,6 +28,15 @@ pub data Year {
 
 pub fn Year.new(wall: Wall, limit: NonNegative) -> Year {
   require wall.seasons.size > 0
+  claim if result.verdict is not :surface_condensation(_) {
+    result.ends.size == wall.seasons.size and result.verdict == judge(result.ends, limit)
+  }
+
+  // A wall never passes unless it's dry at some season's end, and within the limit at them all.
+  claim if result.verdict.passes() {
+    (any end in result.ends { end.total.exact().is_at_most(whole(0)) })
+      and every end in result.ends { end.total.exact().is_at_most(exactly(limit)) }
+  }
 
   climates = wall.seasons.map(season => Climate(wall, season))
   if climates.find_where(season => season.wets_surface()) is some(first) {
@@ -67,6 +76,17 @@ fn sites(wall: Wall) -> List<Site> {
 fn is_wet(amount: Fraction) -> Bool { Fraction(0).is_below(amount) }
 
 fn judge(ends: [SeasonEnd], limit: NonNegative) -> Verdict {
+  spec dries = any end in ends { end.total.exact().is_at_most(whole(0)) }
+  spec is_within = every end in ends { end.total.exact().is_at_most(exactly(limit)) }
+  spec condenses = any end in ends { end.condenses }
+  claim match result {
+    :surface_condensation(_) => false
+    :never_dries => not dries
+    :over_the_limit => dries and not is_within
+    :dries_out => dries and is_within and condenses
+    :no_condensation => dries and is_within and not condenses
+  }
+
   if ends.all(end => is_wet(end.total)) { return :never_dries }
   if ends.any(end => Fraction.from_figure(limit).is_below(end.total)) { return :over_the_limit }
   if ends.any(end => end.condenses) { :dries_out } else { :no_condensation }

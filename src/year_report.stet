@@ -8,6 +8,10 @@ import ./water { Site }
 import ./year { Verdict, Year }
 
 pub fn write(wall: Wall, year: Year) -> Text {
+  claim any verdict_line(given) returned ending {
+    given == year.verdict and result.ends_with(ending)
+  }
+
   var text = ""
   for end in year.ends {
     mark = if end.condenses { ", condenses" } else { "" }
