@@ -100,7 +100,6 @@ pub fn Curve.tight_string(self) -> Curve {
 
     while string.size >= 2
         and not bends_up(string[string.size - 2], string[string.size - 1], next) {
-      invariant string.size > 0 and string[0] == @points[0]
       invariant only_bends_up(string) and runs_below(string, @points)
       invariant is_piece_below(string[string.size - 1], next, @points)
 
@@ -121,7 +120,6 @@ proof fn piece_stays_below(a: Point, b: Point, c: Point, points: [Point]) {
   require is_piece_below(a, b, points), is_piece_below(b, c, points), not is_upward_bend(a, b, c)
   claim is_piece_below(a, c, points)
 
-  shortcut_is_lower(a, b, c, a)
   prove every point in points { not point.is_under(a, c) } by { shortcut_is_lower(a, b, c, point) }
 }
 
@@ -130,19 +128,11 @@ proof fn is_not_over_itself(curve: Curve, end: Int, other: Int) {
   claim not curve.points[other].is_under(curve.points[end - 1], curve.points[end])
 
   if other < end - 1 { points_ascend(curve, other, end - 1) }
-  if end < other { points_ascend(curve, end, other) }
 }
 
 proof fn points_ascend(curve: Curve, earlier: Int, later: Int) {
   require 0 <= earlier < later < curve.points.size
   claim curve.points[earlier].precedes(curve.points[later])
 
-  if earlier < later - 1 {
-    points_ascend(curve, earlier, later - 1)
-    fraction.order_of_three(
-      curve.points[earlier].x.exact(),
-      curve.points[later - 1].x.exact(),
-      curve.points[later].x.exact(),
-    )
-  }
+  if earlier < later - 1 { points_ascend(curve, earlier, later - 1) }
 }

@@ -117,6 +117,8 @@ proof fn limit_is_straight(
   saturation.table_follows_segment(table, segment, temperature)
   saturation.line_is_positive(segment, temperature)
   same_percent(vapor, saturation_at(layer, table, place), segment.line_at(temperature), limit)
+
+  // Within one segment, saturation is as straight as temperature.
   line_follows_ramp(segment, layer.temperature, place)
   margin_is_straight(
     layer.vapor,

@@ -40,7 +40,6 @@ pub proof fn shortcut_is_lower(a: Point, b: Point, c: Point, point: Point) {
   claim a.precedes(c)
   claim if point.is_under(a, c) { point.is_under(a, b) or point.is_under(b, c) }
 
-  fraction.order_of_three(a.x.exact(), b.x.exact(), c.x.exact())
   bend_goes_by_area(a, b, c)
   bend_goes_by_area(a, b, point)
   bend_goes_by_area(b, c, point)
@@ -98,6 +97,7 @@ proof fn bend_goes_by_area(a: Point, b: Point, c: Point) {
   claim is_upward_bend(a, b, c) == (size > 0)
   claim exact_slope(a, b).is_at_most(exact_slope(a, c)) == (size >= 0)
 
+  // Scaling changes none of the three slopes.
   slope_is_height_over_width(a, b)
   slope_is_height_over_width(b, c)
   slope_is_height_over_width(a, c)
