@@ -2,12 +2,14 @@
 
 Calculates temperature and vapor pressure through a layered wall by the steady-state Glaser method,
 and shows where water condenses, even inside a layer whose faces are dry. It rejects an air gap
-that's treated as solid material. Rain, air leaks and moisture storage are left out.
+that's treated as solid material. With `--year` it follows that water through the seasons, and says
+whether it dries. Rain and air leaks are left out, and materials soak up nothing.
 
     stet build -o tmp/wall-profiler
     tmp/wall-profiler examples/block.wall
+    tmp/wall-profiler --year examples/year.wall
 
-The report lists each layer's resistances, gives both profiles as a table and as charts, and ends
+The usual report lists each layer's resistances, gives both profiles as a table and as charts, and ends
 with the verdict:
 
     CONDENSATION: vapor pressure reaches saturation at these depths from the inner surface.
@@ -52,11 +54,73 @@ The table has to cover the indoor and the outdoor temperature. Saturation pressu
 line between its rows, which can hide slight condensation. So give one at least every 5 °C, and
 every 1 °C if any place in the wall is over 95% humid.
 
+## A year
+
+`--year` prints a year report instead. It needs seasons, in order, and one limit. examples/year.wall
+is a timber frame with these:
+
+    season January   days=31 indoor=20 indoor-humidity=44% outdoor=-1 outdoor-humidity=85%
+    season February  days=28 indoor=20 indoor-humidity=45% outdoor=0  outdoor-humidity=84%
+    season March     days=31 indoor=20 indoor-humidity=49% outdoor=4  outdoor-humidity=78%
+    season April     days=30 indoor=20 indoor-humidity=54% outdoor=9  outdoor-humidity=72%
+    season May       days=31 indoor=20 indoor-humidity=59% outdoor=14 outdoor-humidity=68%
+    season June      days=30 indoor=20 indoor-humidity=63% outdoor=18 outdoor-humidity=69%
+    season July      days=31 indoor=20 indoor-humidity=64% outdoor=19 outdoor-humidity=73%
+    season August    days=31 indoor=20 indoor-humidity=64% outdoor=19 outdoor-humidity=75%
+    season September days=30 indoor=20 indoor-humidity=60% outdoor=15 outdoor-humidity=79%
+    season October   days=31 indoor=20 indoor-humidity=55% outdoor=10 outdoor-humidity=83%
+    season November  days=30 indoor=20 indoor-humidity=50% outdoor=5  outdoor-humidity=88%
+    season December  days=31 indoor=20 indoor-humidity=46% outdoor=1  outdoor-humidity=88%
+    limit water=500g
+
+A season has a name and all five values. Its temperatures are in °C, and the table has to cover them.
+Days are whole, above 0, and total 365 or 366. The limit is per m², and may be 0. The `indoor` and
+`outdoor` lines still give the surface resistances. The usual report needs neither new line, but both
+reports reject the same mistakes.
+
+The wall starts dry and goes through the seasons twice. The report is of the second year:
+
+    January: 35.3 g/m², condenses
+    February: 45.4 g/m², condenses
+    March: 7.5 g/m²
+    April: 0.0 g/m²
+    May: 0.0 g/m²
+    June: 0.0 g/m²
+    July: 0.0 g/m²
+    August: 0.0 g/m²
+    September: 0.0 g/m²
+    October: 0.0 g/m²
+    November: 0.0 g/m²
+    December: 13.2 g/m², condenses
+    Between 3. Mineral wool and 4. OSB: up to 45.4 g/m²
+    DRIES OUT
+
+Each season has the wall's total at its end, and "condenses" if the usual report would find
+condensation in its climate. Then comes each layer's inside and each joint that has water at some
+season's end, with the most that it has at any. Amounts are rounded up to 0.1, and compared unrounded.
+Any cautions follow, and last the first verdict that fits:
+
+| Verdict | Exit code | When |
+|-|-|-|
+| `SURFACE CONDENSATION in NAME` | 1 | vapor pressure reaches saturation at either surface, first in that season. The method then gives no amounts |
+| `NEVER DRIES` | 1 | every season ends with water |
+| `OVER THE LIMIT` | 1 | some season's total is above the limit |
+| `DRIES OUT` | 0 | some season condenses |
+| `NO CONDENSATION` | 0 | none does |
+
+Plotted against vapor resistance, the year's vapor line runs from the indoor air to the outdoor air
+like a tight string. It's never above saturation, is held there at each depth that has water, and is
+otherwise straight, except where saturation presses it down. Along each piece, vapor flows at
+0.01728 g/m² a day, times its fall in Pa, over its resistance in m. Each bend gains its inflow less
+its outflow, and the line is redrawn the moment a depth dries.
+
 ## Limits
 
+- **Materials soak up nothing.** Water stays at the depth where it condensed until it evaporates. It
+  doesn't spread or drain, and it changes no material's values.
 - **The usual report's vapor line is straight,** even where it's above saturation. ISO 13788 goes on
   to bend it along the saturation curve. That doesn't change whether a wall condenses, but its zones
-  can be narrower than these.
+  can be narrower than these. Only the year's line bends.
 - **Saturation is straight between two rows.** That's above water's real curve, so it errs toward dry.
   At 61% indoors, the wall in examples/block.wall is wet with a row every 1 °C, but dry with no
   caution with one every 5 °C. With only its first and last rows it's dry even at 70%, and exits with
@@ -105,12 +169,27 @@ Proved of condensation, for every place and not just for samples:
   one of its faces is as humid as any.
 - A layer's row in the table of profiles is marked WET exactly when its place is in a zone, and a
   layer has such a row exactly when it has a zone.
-- The printed report ends with the verdict, which begins with CONDENSATION if any place is wet, and
+- The usual report ends with the verdict, which begins with CONDENSATION if any place is wet, and
   otherwise with NO CONDENSATION. The exit code is 1 or 0 to match, or 3 if writing failed.
 - A file never gets 0 or 1 unless its wall was calculated. One whose contents are rejected gets 2 and
   no report.
 
+Proved of the year:
+- No depth ever has less than no water.
+- A season's vapor line, averaged over its days, is a tight string. It's tied to both airs, passes
+  over no point of saturation, and meets one at each depth where water is left. Working out those
+  points, which also carry the earlier seasons' water, is only tested.
+- Unless a surface was found to be wet, the verdict is the first that fits the seasons' totals and the
+  file's limit. So a wall never passes unless some total is zero and none is above the limit.
+- With `--year`, the printed report ends with that verdict's line, and the exit code is 0 exactly for
+  DRIES OUT and NO CONDENSATION, once the report is written. The line's words are only tested.
+
 Only tested:
+- The year's amounts, which seasons are marked as condensing, and finding a wet surface. They're
+  compared exactly, on generated walls, with a separate model that redraws the line as each depth
+  dries. The model checks at each step that no water is made or lost, and that its line is never above
+  saturation and is at it wherever there's water.
+- That starting the list at another season, or splitting a season, doesn't change the verdict.
 - Reading the file into values and rows, and the wording of each rejection.
 - Recognizing a gap that's entered as a solid, or a value that's hidden in a gap's name, and the
   cautions.
