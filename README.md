@@ -175,12 +175,13 @@ Proved of condensation, for every place and not just for samples:
   no report.
 
 Proved of the year:
-- No depth ever has less than no water.
-- A season's vapor line, averaged over its days, is a tight string. It's tied to both airs, passes
-  over no point of saturation, and meets one at each depth where water is left. Working out those
-  points, which also carry the earlier seasons' water, is only tested.
+- At each depth that holds water, more vapor has flowed in than out, so none has less than no water.
+  Turning that into grams, and adding them up, is only tested.
+- A season's vapor line, averaged over its days, is a tight string below the points that it's given.
+  It's tied to the first and the last, passes over none, and meets one wherever water is left. Working
+  out those points from the two airs, saturation and the earlier seasons' water is only tested.
 - Unless a surface was found to be wet, the verdict is the first that fits the seasons' totals and the
-  file's limit. So a wall never passes unless some total is zero and none is above the limit.
+  file's limit. So a wall never passes if every total is above zero, or if any is above the limit.
 - With `--year`, the printed report ends with that verdict's line, and the exit code is 0 exactly for
   DRIES OUT and NO CONDENSATION, once the report is written. The line's words are only tested.
 
