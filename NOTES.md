@@ -1,7 +1,13 @@
 # Notes
 
 ## Open questions about the spec
-None. The owner settled the earlier ones, and README.md gives the limit that each leaves.
+- **Should a length in a layer's name be rejected, if the layer takes that value from a material?**
+  "solid Sheathing 15mm material=gypsum" gets the material's thickness, whatever its name says. So
+  does "Sheathing thikness 15mm", where the key is misspelled and also lacks its `=`. Rule 6 would
+  reject the second, but neither can be told from a name such as "Over 50mm battens", so for now both
+  pass. The same goes for any other key with both slips.
+
+The owner settled the earlier ones, and README.md gives the limit that each leaves.
 
 ## Rules that must always hold
 1. Wherever vapor pressure reaches saturation I'm told, even inside a layer whose faces are dry, and
@@ -20,6 +26,9 @@ None. The owner settled the earlier ones, and README.md gives the limit that eac
 8. The year's vapor line is never above saturation, and is at saturation wherever there's water.
 9. Starting my list at another season, or splitting a season in two, never changes which verdict I
    get.
+10. A material never changes a number. A report shows just what it would with the values written out
+    on each layer's line.
+11. What one layer replaces never changes another layer.
 
 ## Other rules
 - The saturation table's rows may come in any order. It's rejected if it gives a temperature twice,
@@ -29,6 +38,15 @@ None. The owner settled the earlier ones, and README.md gives the limit that eac
 - A gap is rejected if its name has `mu`, `μ`, `sd`, `conductivity` or `λ` followed by a number, as
   in "Cavity sd 5m", since that's a value which lacks its `=`. So is a gap that has neither `mu` nor
   `sd`, if its name has a length in meters, which could be a misspelled `sd`.
+- A layer is rejected if its own name has a key followed by a number, and it would take that value
+  from its material, as in "solid Sheathing thickness 15mm material=gypsum". That's a value which
+  lacks its `=`, so rule 6 comes before the ticket for materials. `mu` and `sd` count as one value.
+- A gap that names no material is rejected if its name has `material` followed by the name of one
+  that's defined above it, since that also lacks its `=`.
+- A layer is checked with the values and the name that it takes from its material, as if they were
+  on its own line. So a gap can't use a material that has a conductivity, even if it states its own
+  resistance, and a solid can't use one that has a resistance. A material may have both, but then no
+  layer can use it.
 - Only the first mistake in a file is reported.
 - A number may have at most 9 decimal places and be up to about 9 billion. One that doesn't fit is
   rejected and not rounded.
