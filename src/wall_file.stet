@@ -25,10 +25,16 @@ const other_line_endings: List<Text> = [
   "\u{2029}",
 ]
 
+const layer_fields: List<Field> = [:thickness, :conductivity, :resistance, :mu, :sd]
+
+// The values on each material line, by its name.
+type Materials = Map<Text, Fields>
+
 // What the lines so far have said.
 type Draft {
   indoor: Air? = none,
   outdoor: Air? = none,
+  materials: Materials = Map(),
   layers: List<Layer> = [],
   rows: List<Row> = [],
   seasons: List<Season> = [],
@@ -55,6 +61,7 @@ fn Draft.add(edit self, words: [Str]) {
     "indoor" if @indoor is none => @indoor = parse_air(rest)
     "outdoor" if @outdoor is none => @outdoor = parse_air(rest)
     "indoor" | "outdoor" => fail mistake("there's already an {keyword} line")
+    "material" => define_material(edit @materials, rest)
     "solid" => @layers.push(parse_layer(:solid, rest))
     "gap" => @layers.push(parse_layer(:gap, rest))
     "saturation" => @rows.push(parse_row(rest))
@@ -62,7 +69,8 @@ fn Draft.add(edit self, words: [Str]) {
     "limit" if @water_limit is none => @water_limit = parse_limit(rest)
     "limit" => fail mistake("there's already a limit line")
     else => fail mistake(
-      "a line begins with indoor, outdoor, solid, gap, saturation, season or limit, not \"{keyword}\""
+      "a line begins with indoor, outdoor, material, solid, gap, saturation, season or limit, "
+        + "not \"{keyword}\""
     )
   }
 }
@@ -121,19 +129,37 @@ fn find_name_end(keyword: Str, words: [Str]) -> Size {
   end
 }
 
+fn define_material(edit materials: Materials, words: [Str]) {
+  if find_name_end("material", words) > 1 {
+    fail mistake("a material's name is one word, and each value after it needs an =")
+  }
+
+  (name, values) = (words[0], words[1..])
+  if materials.has(name) { fail mistake("there's already a material named \"{name}\"") }
+  if values.is_empty() {
+    fail mistake("a material needs at least one value, as in mu=10")
+  }
+
+  // These are checked here as well as in each layer, since a material needn't be used.
+  given = Fields.parse(values, layer_fields)
+  for field in layer_fields { _ = given.positive(field) }
+  _ = given_vapor_resistance(given)
+  materials[name] = given
+}
+
 fn parse_layer(kind: Kind, words: [Str]) -> Layer {
   name_end = find_name_end(kind.name, words)
   (name, values) = (words[..name_end].join(" "), words[name_end..])
   if kind is :gap { check_gap(name, values) }
 
-  given = Fields.parse(values, [:thickness, :conductivity, :resistance, :mu, :sd])
+  given = Fields.parse(values, layer_fields)
   (conductivity, resistance) = (given.positive(:conductivity), given.positive(:resistance))
   material = Material(kind, conductivity, resistance) catch e { fail mistake(explain_material(e)) }
   layer = Layer {
     name,
     thickness: given.required_positive(:thickness),
     material,
-    vapor: vapor_resistance(kind, name, given),
+    vapor: given_vapor_resistance(given) else default_vapor_resistance(kind, name),
   }
 
   if air_gaps.clue_to_gap(layer) is some(clue) {
@@ -161,16 +187,22 @@ fn check_gap(name: Str, values: [Str]) {
   }
 }
 
-fn vapor_resistance(kind: Kind, name: Str, given: Fields) -> VaporResistance {
+fn given_vapor_resistance(given: Fields) -> VaporResistance? {
   match (given.positive(:mu), given.positive(:sd)) {
     (some(_), some(_)) => fail mistake("give mu or sd, but not both")
     (some(mu), none) => :factor(mu)
     (none, some(sd)) => :stated(sd)
-    (none, none) if kind is :gap and Field.sd.has_unit_in(name) => fail mistake(
+    (none, none) => none
+  }
+}
+
+fn default_vapor_resistance(kind: Kind, name: Str) -> VaporResistance {
+  match kind {
+    :gap if Field.sd.has_unit_in(name) => fail mistake(
       "the length in this gap's name could be meant as its sd; give sd as in sd=2m, or mu=1 for air"
     )
-    (none, none) if kind is :gap => :factor(1)  // Mu is measured against air.
-    (none, none) => fail mistake("a solid needs a vapor resistance, as in mu=10 or sd=2m")
+    :gap => :factor(1)  // Mu is measured against air.
+    :solid => fail mistake("a solid needs a vapor resistance, as in mu=10 or sd=2m")
   }
 }
 

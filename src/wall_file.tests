@@ -193,7 +193,8 @@ test "mistakes in the table" {
 
 test "mistakes in the file as a whole" {
   expect complaint("gap", "air")
-    == `6: a line begins with indoor, outdoor, solid, gap, saturation, season or limit, not "air"`
+    == `6: a line begins with indoor, outdoor, material, solid, gap, saturation, season or limit, `
+      + `not "air"`
   expect parse(sample.replace("solid", "#").replace("gap", "#")) fails InvalidWall {
     line: none,
     message: "the wall has no layers; add a solid or a gap line",
@@ -279,4 +280,52 @@ test "mistakes in the limit" {
   expect year_complaint("172.8g", "0.5") == "12: water needs its unit, as in water=500g"
   expect year_complaint("172.8g", "0.5kg").starts_with(`12: "0.5k" isn't a number`)
   expect year_complaint("172.8g", "1g\nlimit water=1g") == "13: there's already a limit line"
+}
+
+// Returns what's wrong with the sample once these lines are put above it.
+fn complaint_about(lines: Str) -> Text { complaint("# A comment", "{lines}\n#") }
+
+test "a material that isn't used changes nothing, wherever it is" {
+  values = each(
+    "thickness=12.5mm",
+    "sd=2m resistance=0.44",
+    "thickness=1mm conductivity=0.025 resistance=0.18 mu=1",
+  )
+  line = "material {each("Brick", "foil-faced", "material", "煉瓦")} {values}"
+  expect parse("{each("", "\u{feff}")}{line}\n{sample}") == parse(sample)
+  expect parse("{sample}\n{line}") == parse(sample)
+}
+
+test "a material has a name of one word, and at least one value" {
+  expect complaint_about(each("material", "material mu=1"))
+    == "1: a material needs a name before its values"
+  expect complaint_about(each("material rock wool mu=1", "material wool mu 1 thickness=5mm"))
+    == "1: a material's name is one word, and each value after it needs an ="
+  expect complaint_about("material wool  # mu=1")
+    == "1: a material needs at least one value, as in mu=10"
+}
+
+test "a material's values are checked, even if it isn't used" {
+  for field in [Field.thickness, :conductivity, :resistance, :mu, :sd] {
+    for number in ["0", "-1"] {
+      expect complaint_about("material foam {field.key}={number}{field.unit}")
+        == "1: {field.key} must be above 0"
+    }
+  }
+
+  expect complaint_about("material foam mu=1 sd=1m") == "1: give mu or sd, but not both"
+  expect complaint_about("material foam mu=1 mu=1") == "1: mu is given twice"
+  expect complaint_about("material foam sd=1") == "1: sd needs its unit, as in sd=2m"
+  expect complaint_about("material foam mu=1,5").starts_with(`1: "1,5" isn't a number`)
+}
+
+test "a material can't name another" {
+  expect complaint_about("material wool mu=1\nmaterial batt thickness=5mm material=wool")
+    == `2: "material" isn't known here; use thickness, conductivity, resistance, mu, sd`
+}
+
+test "a material can't be defined twice, but capitals make another name" {
+  expect complaint_about("material wool mu=1\nmaterial wool {each("mu=1", "thickness=5mm")}")
+    == `2: there's already a material named "wool"`
+  expect complaint_about("material wool mu=1\nmaterial Wool mu=1") == "nothing"
 }
