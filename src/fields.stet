@@ -17,6 +17,7 @@ pub table Field      | key: Str             | unit: Str | example: Str {
   resistance         | "resistance"         | ""        | "0.18"
   mu                 | "mu"                 | ""        | "10"
   sd                 | "sd"                 | "m"       | "2"
+  material           | "material"           | ""        | "wool"
   days               | "days"               | ""        | "31"
   indoor             | "indoor"             | ""        | "20"
   indoor_humidity    | "indoor-humidity"    | "%"       | "50"
@@ -26,6 +27,11 @@ pub table Field      | key: Str             | unit: Str | example: Str {
 }
 
 pub fn Field.sample(self) -> Text { "{@key}={@example}{@unit}" }
+
+// Mu and sd are two ways to give one value.
+fn Field.gives_same_as(self, other: Field) -> Bool {
+  self == other or (self, other) is (:mu, :sd) | (:sd, :mu)
+}
 
 // Whether the word is this field's key, or the symbol that data sheets use for it.
 fn Field.is_called(self, word: Str) -> Bool {
@@ -66,9 +72,15 @@ pub fn parse_figure(text: Str) -> Figure {
   )
 }
 
+// Returns the name after `material=`, if any word has that.
+pub fn material_named_in(words: [Str]) -> Str? {
+  word = try words.first_where(word => word.cut('=').0 == Field.material.key)
+  word.cut('=').1
+}
+
 // Each word has to give one of the allowed fields, and no field may come twice.
 pub fn Fields.parse(words: [Str], allowed: [Field]) -> Fields {
-  var values = Map<Field, Figure>()
+  var values = Map<Field, Figure>(), seen = List<Field>()
   for word in words {
     (key, rest) = word.cut('=')
     value = rest else ""
@@ -79,10 +91,28 @@ pub fn Fields.parse(words: [Str], allowed: [Field]) -> Fields {
     field = allowed.first_where(field => field.key == key) else fail mistake(
       "\"{key}\" isn't known here; use {allowed.map(field => field.key).join(", ")}"
     )
-    if values.has(field) { fail mistake("{key} is given twice") }
+    if seen.has(field) { fail mistake("{key} is given twice") }
+    seen.push(field)
+    if field is :material { continue }  // It's a name, which `material_named_in` reads.
+
     number = value.strip_suffix(field.unit)
       else fail mistake("{key} needs its unit, as in {field.sample()}")
     values[field] = parse_figure(number)
+  }
+
+  Fields { values }
+}
+
+// Whether the line gives this field's value, in either of its forms.
+fn Fields.gives(self, field: Field) -> Bool {
+  @values.any((given, _) => given.gives_same_as(field))
+}
+
+// Returns a layer's own values, and those of its material that it doesn't replace.
+pub fn Fields.filled_from(self, material: Fields) -> Fields {
+  var values = @values
+  for field, figure in material.values {
+    if not @gives(field) { values[field] = figure }
   }
 
   Fields { values }

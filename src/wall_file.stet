@@ -62,8 +62,8 @@ fn Draft.add(edit self, words: [Str]) {
     "outdoor" if @outdoor is none => @outdoor = parse_air(rest)
     "indoor" | "outdoor" => fail mistake("there's already an {keyword} line")
     "material" => define_material(edit @materials, rest)
-    "solid" => @layers.push(parse_layer(:solid, rest))
-    "gap" => @layers.push(parse_layer(:gap, rest))
+    "solid" => @layers.push(parse_layer(:solid, rest, @materials))
+    "gap" => @layers.push(parse_layer(:gap, rest, @materials))
     "saturation" => @rows.push(parse_row(rest))
     "season" => @seasons.push(parse_season(rest))
     "limit" if @water_limit is none => @water_limit = parse_limit(rest)
@@ -123,14 +123,14 @@ fn percent(given: Fields, field: Field) -> Percent {
 }
 
 // A name is all the words before the line's first field.
-fn find_name_end(keyword: Str, words: [Str]) -> Size {
-  end = words.find_where(word => word.has('=')) else words.size
-  if end == 0 { fail mistake("a {keyword} needs a name before its values") }
-  end
-}
+fn find_name_end(words: [Str]) -> Size { words.find_where(word => word.has('=')) else words.size }
+
+fn missing_name(keyword: Str) -> Mistake { mistake("a {keyword} needs a name before its values") }
 
 fn define_material(edit materials: Materials, words: [Str]) {
-  if find_name_end("material", words) > 1 {
+  name_end = find_name_end(words)
+  if name_end == 0 { fail missing_name("material") }
+  if name_end > 1 {
     fail mistake("a material's name is one word, and each value after it needs an =")
   }
 
@@ -147,12 +147,24 @@ fn define_material(edit materials: Materials, words: [Str]) {
   materials[name] = given
 }
 
-fn parse_layer(kind: Kind, words: [Str]) -> Layer {
-  name_end = find_name_end(kind.name, words)
-  (name, values) = (words[..name_end].join(" "), words[name_end..])
+// The material's values and name are filled in first, so that they meet every check that a layer's
+// own would.
+fn parse_layer(kind: Kind, words: [Str], materials: Materials) -> Layer {
+  name_end = find_name_end(words)
+  (own_name, values) = (words[..name_end].join(" "), words[name_end..])
+  material_name = fields.material_named_in(values)
+  name = if name_end > 0 { own_name } else { Text(material_name else fail missing_name(kind.name)) }
   if kind is :gap { check_gap(name, values) }
 
-  given = Fields.parse(values, layer_fields)
+  own = Fields.parse(values, layer_fields + [:material])
+  given = if material_name is some(wanted) {
+    defined = materials.get(wanted)
+      else fail mistake("there's no material named \"{wanted}\" above this line")
+    own.filled_from(defined)
+  } else {
+    own
+  }
+
   (conductivity, resistance) = (given.positive(:conductivity), given.positive(:resistance))
   material = Material(kind, conductivity, resistance) catch e { fail mistake(explain_material(e)) }
   layer = Layer {
@@ -217,7 +229,8 @@ fn parse_row(words: [Str]) -> Row {
 }
 
 fn parse_season(words: [Str]) -> Season {
-  name_end = find_name_end("season", words)
+  name_end = find_name_end(words)
+  if name_end == 0 { fail missing_name("season") }
   given =
     Fields.parse(words[name_end..], [:days, :indoor, :indoor_humidity, :outdoor, :outdoor_humidity])
   Season {

@@ -329,3 +329,83 @@ test "a material can't be defined twice, but capitals make another name" {
     == `2: there's already a material named "wool"`
   expect complaint_about("material wool mu=1\nmaterial Wool mu=1") == "nothing"
 }
+
+const materials = """
+  material gypsum thickness=12.5mm conductivity=0.25 mu=8
+  material wool conductivity=0.04 mu=1
+  material foil thickness=0.2mm conductivity=0.33 sd=50m
+  material foil-faced resistance=0.44
+  """
+
+// The sample, with the materials above it and these lines, from line 14, after its own layers.
+fn with_materials(lines: Str) -> Text { "{materials}\n{sample}\n{lines}" }
+
+fn added_layers(lines: Str) -> List<Layer> { copy parse(with_materials(lines)).layers[3..] }
+
+fn layer_complaint(lines: Str) -> Text { complaint("LAYERS", lines, with_materials("LAYERS")) }
+
+test "a layer takes the values that it doesn't give, and the name if it has none" {
+  expect added_layers("""
+    solid material=gypsum
+    solid Over studs thickness=50mm material=wool conductivity=0.035
+    gap thickness=25mm material=foil-faced
+    """)
+    == [
+      Layer { name: "gypsum", thickness: 12.5, material: :solid(0.25), vapor: :factor(8) },
+      Layer { name: "Over studs", thickness: 50, material: :solid(0.035), vapor: :factor(1) },
+      Layer { name: "foil-faced", thickness: 25, material: :gap(0.44), vapor: :factor(1) },
+    ]
+}
+
+test "a layer's mu or sd replaces either, and a material's sd stands whatever the thickness" {
+  line = "solid material={each("gypsum", "foil")}"
+  expect added_layers("{line} mu=3")[0].vapor == :factor(3)
+  expect added_layers("{line} sd=3m")[0].vapor == :stated(3)
+  expect layer_complaint("{line} mu=3 sd=3m") == "14: give mu or sd, but not both"
+  expect added_layers("solid material=foil thickness=4mm")[0].vapor == :stated(50)
+}
+
+test "what one layer replaces changes no other" {
+  plain_board = "solid material=gypsum"
+  layers = added_layers("""
+    {plain_board}
+    solid material=gypsum thickness=15mm conductivity=0.3 sd=1m
+    {plain_board}
+    """)
+  expect [layers[0], layers[2]].all(layer => layer == added_layers(plain_board)[0])
+}
+
+test "a layer names one material, which is defined above it" {
+  expect layer_complaint("solid material=Gypsum")
+    == `14: there's no material named "Gypsum" above this line`
+  expect layer_complaint("solid A thickness=1mm conductivity=1 mu=1 material=x\nmaterial x mu=1")
+    == `14: there's no material named "x" above this line`
+  expect layer_complaint("solid material=gypsum material={each("gypsum", "wool")}")
+    == "14: material is given twice"
+  expect layer_complaint("solid material=")
+    == `14: expected NAME=VALUE, with no spaces, but found "material="`
+  expect layer_complaint("solid Board materal=gypsum")
+    == `14: "materal" isn't known here; use thickness, conductivity, resistance, mu, sd, material`
+}
+
+test "a layer that still lacks a value, or gives an impossible one, is rejected" {
+  expect layer_complaint("solid material=wool") == "14: thickness is missing, as in thickness=100mm"
+  expect layer_complaint("solid material=gypsum mu=0") == "14: mu must be above 0"
+  expect layer_complaint("material brick conductivity=0.77\nsolid thickness=1mm material=brick")
+    == "15: a solid needs a vapor resistance, as in mu=10 or sd=2m"
+}
+
+test "a gap can't get a conductivity from its material, nor a solid a resistance" {
+  expect layer_complaint("gap Cavity material=gypsum {each("", "resistance=0.18")}")
+    .starts_with("14: an air gap can't have a conductivity. Heat also crosses")
+  expect layer_complaint("solid thickness=1mm conductivity=1 mu=1 material=foil-faced")
+    == "14: a solid takes a conductivity, and only a gap takes a resistance"
+}
+
+test "a material doesn't let a gap pass as a solid" {
+  expect layer_complaint(
+    "material air-gap conductivity=0.3 mu=1\nsolid thickness=5mm material=air-gap"
+  ).starts_with("15: this solid is named like an air gap")
+  expect layer_complaint("solid Luft thickness=50mm material=wool conductivity=0.025")
+    .starts_with("14: this solid has the conductivity and vapor resistance of still air")
+}
