@@ -406,3 +406,173 @@ test "a year with a month missing is rejected" with scenarios {
     )
   })
 }
+
+// The cases from here on came with the ticket for materials.
+fn wall_with(lines: Str) -> Text {
+  """
+    indoor temperature=20 humidity=50% surface-resistance=0.13
+    outdoor temperature=-5 humidity=80% surface-resistance=0.04
+    {lines}
+    saturation -5 401
+    saturation 0 611
+    saturation 5 872
+    saturation 10 1227
+    saturation 15 1704
+    saturation 20 2337
+    """
+}
+
+fn year_with(lines: Str) -> Text {
+  """
+    {wall_with(lines)}
+    season Winter days=90 indoor=20 indoor-humidity=50% outdoor=-5 outdoor-humidity=80%
+    season Summer days=275 indoor=20 indoor-humidity=55% outdoor=15 outdoor-humidity=70%
+    limit water=500g
+    """
+}
+
+test "the usual report shows the values and names that layers take from materials" with scenarios {
+  wall = wall_with("""
+    material gypsum thickness=12.5mm conductivity=0.25 mu=8
+    material wool conductivity=0.04 mu=1
+    material steel conductivity=50 sd=1500m
+    solid material=gypsum
+    solid Over studs thickness=50mm material=wool conductivity=0.035
+    solid Between studs thickness=140mm material=wool
+    solid Sheathing material=gypsum thickness=15mm
+    """)
+  with_tool(() => {
+    expect run_command("-", input: wall.bytes) == CommandResult {
+      exit_code: 1,
+      stdout: """
+        LAYERS                   Thickness  Thermal resistance  Vapor resistance
+                                        mm               m²K/W          m of air
+        Inner surface                                    0.130
+        1. gypsum         solid      12.50               0.050             0.100
+        2. Over studs     solid      50.00               1.429             0.050
+        3. Between studs  solid     140.00               3.500             0.140
+        4. Sheathing      solid      15.00               0.060             0.120
+        Outer surface                                    0.040
+        Total                       217.50               5.209             0.410
+
+        PROFILES           Depth  Temperature   Vapor  Saturation  Humidity
+                              mm           °C      Pa          Pa         %
+        Indoor air                      20.00  1168.5      2337.0      50.0
+        1. gypsum
+           inner face       0.00        19.38  1168.5      2258.0      51.7
+           outer face      12.50        19.14   961.7      2227.6      43.1
+        2. Over studs
+           inner face      12.50        19.14   961.7      2227.6      43.1
+           outer face      62.50        12.28   858.4      1444.4      59.4
+        3. Between studs
+           inner face      62.50        12.28   858.4      1444.4      59.4
+           outer face     202.50        -4.52   568.9       421.2     135.0  WET
+        4. Sheathing
+           inner face     202.50        -4.52   568.9       421.2     135.0  WET
+           outer face     217.50        -4.81   320.8       409.1      78.4
+        Outdoor air                     -5.00   320.8       401.0      80.0
+
+        TEMPERATURE in °C, with indoors on the left
+             20 |oooo                                                            |
+             18 |    oooo                                                        |
+             16 |        oooo                                                    |
+             14 |            ooooo                                               |
+             12 |                 ooooo                                          |
+             10 |                      ooooo                                     |
+              8 |                           ooooo                                |
+              6 |                                ooooo                           |
+              4 |                                     oooo                       |
+              2 |                                         ooooo                  |
+              0 |                                              ooooo             |
+             -2 |                                                   ooooo        |
+             -4 |                                                        oooooooo|
+          layer |-1-+------2-------+-------------------3--------------------+-4--|
+
+        VAPOR PRESSURE (o) and SATURATION PRESSURE (.) in Pa
+           2200 |......                                                          |
+           2000 |      ....                                                      |
+           1800 |          ..                                                    |
+           1600 |            .....                                               |
+           1400 |                 .....                                          |
+           1200 |o                     .......                                   |
+           1000 | ooooooooooo                 .......                            |
+            800 |            oooooooooooooooooooooooooooo....                    |
+            600 |                                        ooooooooooooooooooooo   |
+            400 |                                                       ......ooo|
+            wet |                                             ################## |
+          layer |-1-+------2-------+-------------------3--------------------+-4--|
+
+        CONDENSATION: vapor pressure reaches saturation at these depths from the inner surface.
+          3. Between studs: from 156.30 to 202.50 mm, reaching its outer face
+          4. Sheathing: from 202.50 to 211.89 mm, reaching its inner face
+
+        """,
+    }
+  })
+}
+
+test "the year follows layers whose mu or sd replaces their material's" with scenarios {
+  wall = year_with("""
+    material board thickness=12mm conductivity=0.13 mu=50
+    solid Painted lining material=board sd=1.5m
+    material wool conductivity=0.04 sd=0.2m
+    solid Inner batt thickness=60mm material=wool mu=1
+    solid thickness=100mm material=wool
+    solid material=board
+    """)
+  expect_year(wall, 0, [
+    "Winter: 359.5 g/m², condenses",
+    "Summer: 0.0 g/m²",
+    "Between 3. wool and 4. board: up to 359.5 g/m²",
+    "DRIES OUT",
+  ])
+}
+
+test "a gap may name a material, and two materials may differ only by a capital" with scenarios {
+  wall = year_with("""
+    material Block conductivity=0.5 mu=8
+    material block conductivity=0.77 mu=10
+    material foil-faced resistance=0.44
+    solid thickness=100mm material=Block
+    solid Wool thickness=100mm conductivity=0.035 mu=1
+    gap Cavity thickness=25mm material=foil-faced
+    solid thickness=100mm material=block
+    """)
+  expect_year(wall, 1, [
+    "Winter: 1013.7 g/m², condenses",
+    "Summer: 0.0 g/m²",
+    "Between 3. Cavity and 4. block: up to 1013.7 g/m²",
+    "OVER THE LIMIT",
+  ])
+}
+
+test "both reports reject a mistake in a material or its use" with scenarios {
+  rockwool = "material rockwool conductivity=0.04 mu=1"
+  batt = "solid Batt thickness=140mm"
+  (lines, message) = each(
+    (
+      "{rockwool}\n{batt} conductivity=0.04 mu=1 material=Rockwool",
+      "line 4: there's no material named \"Rockwool\" above this line",
+    ),
+    (
+      "{batt} material=rockwool\n{rockwool}",
+      "line 3: there's no material named \"rockwool\" above this line",
+    ),
+    (
+      "{rockwool}\n{rockwool}\n{batt} material=rockwool",
+      "line 4: there's already a material named \"rockwool\"",
+    ),
+    (
+      "material foam conductivity=0 mu=30\n{batt} conductivity=0.04 mu=1",
+      "line 3: conductivity must be above 0",
+    ),
+    (
+      "{rockwool}\nsolid Batt material=rockwool",
+      "line 4: thickness is missing, as in thickness=100mm",
+    ),
+  )
+  with_tool(() => {
+    expect run_command("-", input: wall_with(lines).bytes) == rejection(message)
+    expect run_command("--year -", input: year_with(lines).bytes) == rejection(message)
+  })
+}
