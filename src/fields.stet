@@ -104,7 +104,7 @@ pub fn Fields.parse(words: [Str], allowed: [Field]) -> Fields {
 }
 
 // Whether the line gives this field's value, in either of its forms.
-fn Fields.gives(self, field: Field) -> Bool {
+pub fn Fields.gives(self, field: Field) -> Bool {
   @values.any((given, _) => given.gives_same_as(field))
 }
 

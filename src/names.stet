@@ -16,6 +16,11 @@ pub fn words(name: Str) -> List<Text> {
     .map(run => run.map(c => "{c}").join(""))
 }
 
+// Whether the name has the phrase's words in a row.
+pub fn has_phrase(name: Str, phrase: Str) -> Bool {
+  " {words(name).join(" ")} ".contains(" {words(phrase).join(" ")} ")
+}
+
 pub fn is_number(word: Str) -> Bool { word.chars.all(c => unicode.is_digit(c)) }
 
 expect words("Air–gap\u{a0}(12.5mm)") == ["air", "gap", "12", "5", "mm"]

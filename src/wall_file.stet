@@ -2,6 +2,7 @@
 import ./air_gaps
 import ./fields { Field, Fields, Mistake, mistake }
 import ./fraction { Figure, Positive, figure_scale, plain }
+import ./names
 import ./saturation { Row, Table, TableError }
 import ./wall {
   Air, Days, Kind, Layer, Material, MaterialError, NonNegative, Percent, Season, VaporResistance,
@@ -160,8 +161,10 @@ fn parse_layer(kind: Kind, words: [Str], materials: Materials) -> Layer {
   given = if material_name is some(wanted) {
     defined = materials.get(wanted)
       else fail mistake("there's no material named \"{wanted}\" above this line")
+    check_name_for_replacements(own_name, own, defined)
     own.filled_from(defined)
   } else {
+    if kind is :gap { check_name_for_material(name, materials) }
     own
   }
 
@@ -193,10 +196,29 @@ fn check_gap(name: Str, values: [Str]) {
 
   // A gap can do without these values, so one that lacks its = would pass as part of the name.
   for field in [Field.mu, :sd] {
-    if field.has_value_in(name) {
-      fail mistake("{field.key} needs an = before its value, as in {field.sample()}")
-    }
+    if field.has_value_in(name) { fail missing_equals(field) }
   }
+}
+
+// A value that lacks its = would pass as part of the name, and the material's would take its place.
+fn check_name_for_replacements(name: Str, own: Fields, material: Fields) {
+  for field in layer_fields {
+    is_taken = material.gives(field) and not own.gives(field)
+    if is_taken and field.has_value_in(name) { fail missing_equals(field) }
+  }
+}
+
+// A gap whose material lacks its = would get air's vapor resistance in place of the material's.
+fn check_name_for_material(name: Str, materials: Materials) {
+  key = Field.material.key
+  if not names.has_phrase(name, key) { return }  // This spares most gaps the search.
+  if materials.any((defined, _) => names.has_phrase(name, "{key} {defined}")) {
+    fail missing_equals(:material)
+  }
+}
+
+fn missing_equals(field: Field) -> Mistake {
+  mistake("{field.key} needs an = before its value, as in {field.sample()}")
 }
 
 fn given_vapor_resistance(given: Fields) -> VaporResistance? {

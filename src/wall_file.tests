@@ -409,3 +409,39 @@ test "a material doesn't let a gap pass as a solid" {
   expect layer_complaint("solid Luft thickness=50mm material=wool conductivity=0.025")
     .starts_with("14: this solid has the conductivity and vapor resistance of still air")
 }
+
+test "a material never stands in for a value that lacks its =" {
+  joint = each(" ", ":", ": ", "", "\u{a0}")
+  for (layer, key, rest, field) in [
+    ("solid Sheathing", "thickness", "15mm material=gypsum", Field.thickness),
+    ("solid Sheathing", "Conductivity", "0.3 material=gypsum", :conductivity),
+    ("solid", "λ", "0.3 material=gypsum", :conductivity),
+    ("solid Sheathing", "μ", "4 material=gypsum", :mu),
+    ("solid Sheathing", "sd", "4m material=gypsum", :sd),
+    ("solid Barrier", "mu", "4 material=foil", :mu),
+    ("gap Cavity", "resistance", "0.18 thickness=25mm material=foil-faced", :resistance),
+  ] {
+    expect layer_complaint("{layer} {key}{joint}{rest}")
+      == "14: {field.key} needs an = before its value, as in {field.sample()}"
+  }
+}
+
+test "a name may have a key and a number if the material doesn't supply that value" {
+  line = each(
+    "solid Membrane SD 5 material=foil sd=5m",
+    "solid Membrane SD 5 material=foil mu=9000",
+    "solid Fire resistance 60 material=gypsum",
+    "solid Over 50mm battens material=gypsum",
+    "material sd2 thickness=1mm conductivity=1 sd=2m\nsolid material=sd2",
+  )
+  expect layer_complaint(line) == "nothing"
+}
+
+test "a gap's material isn't taken for part of its name" {
+  values = "thickness=25mm resistance=0.18"
+  hidden = "{each("material", "Material")}{each(" ", ": ", "\u{a0}")}{each("wool", "foil-faced")}"
+  expect layer_complaint("gap Cavity {hidden} {values}")
+    == "14: material needs an = before its value, as in material=wool"
+  expect layer_complaint("gap {each("No material here", "Material woolen", "By wool")} {values}")
+    == "nothing"
+}
