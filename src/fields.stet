@@ -64,6 +64,8 @@ fn has_neighbors(name: Str, fit: fn(Str, Str) -> Bool) -> Bool {
 
 pub type Fields { values: Map<Field, Figure> }
 
+pub fn Fields.empty() -> Fields { Fields { values: Map() } }
+
 pub fn mistake(message: Str) -> Mistake { Mistake { message } }
 
 pub fn parse_figure(text: Str) -> Figure {
@@ -75,7 +77,13 @@ pub fn parse_figure(text: Str) -> Figure {
 // Returns the name after `material=`, if any word has that.
 pub fn material_named_in(words: [Str]) -> Str? {
   word = try words.first_where(word => word.cut('=').0 == Field.material.key)
-  word.cut('=').1
+  name = try word.cut('=').1
+  if name.is_empty() { fail malformed(word) }
+  name
+}
+
+fn malformed(word: Str) -> Mistake {
+  mistake("expected NAME=VALUE, with no spaces, but found \"{word}\"")
 }
 
 // Each word has to give one of the allowed fields, and no field may come twice.
@@ -84,9 +92,7 @@ pub fn Fields.parse(words: [Str], allowed: [Field]) -> Fields {
   for word in words {
     (key, rest) = word.cut('=')
     value = rest else ""
-    if key.is_empty() or value.is_empty() {
-      fail mistake("expected NAME=VALUE, with no spaces, but found \"{word}\"")
-    }
+    if key.is_empty() or value.is_empty() { fail malformed(word) }
 
     field = allowed.first_where(field => field.key == key) else fail mistake(
       "\"{key}\" isn't known here; use {allowed.map(field => field.key).join(", ")}"

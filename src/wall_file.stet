@@ -155,19 +155,15 @@ fn parse_layer(kind: Kind, words: [Str], materials: Materials) -> Layer {
   (own_name, values) = (words[..name_end].join(" "), words[name_end..])
   material_name = fields.material_named_in(values)
   name = if name_end > 0 { own_name } else { Text(material_name else fail missing_name(kind.name)) }
-  if kind is :gap { check_gap(name, values) }
-
-  own = Fields.parse(values, layer_fields + [:material])
-  given = if material_name is some(wanted) {
-    defined = materials.get(wanted)
-      else fail mistake("there's no material named \"{wanted}\" above this line")
-    check_name_for_replacements(own_name, own, defined)
-    own.filled_from(defined)
-  } else {
-    if kind is :gap { check_name_for_material(name, materials) }
-    own
+  supplied = material_values(material_name, materials)
+  if kind is :gap {
+    check_gap(name, values, supplied)
+    if material_name is none { check_name_for_material(name, materials) }
   }
 
+  own = Fields.parse(values, layer_fields + [:material])
+  check_name_for_replacements(own_name, own, supplied)
+  given = own.filled_from(supplied)
   (conductivity, resistance) = (given.positive(:conductivity), given.positive(:resistance))
   material = Material(kind, conductivity, resistance) catch e { fail mistake(explain_material(e)) }
   layer = Layer {
@@ -187,10 +183,17 @@ fn parse_layer(kind: Kind, words: [Str], materials: Materials) -> Layer {
   layer
 }
 
-fn check_gap(name: Str, values: [Str]) {
+// There are none for a layer that names no material.
+fn material_values(name: Str?, materials: Materials) -> Fields {
+  wanted = name else return Fields.empty()
+  materials.get(wanted) else fail mistake("there's no material named \"{wanted}\" above this line")
+}
+
+fn check_gap(name: Str, values: [Str], supplied: Fields) {
   // This comes before the values are read, so that nobody is asked to correct a gap's conductivity.
   conductivity = Field.conductivity
-  if conductivity.has_value_in(name) or values.any(word => conductivity.is_meant_by(word)) {
+  is_own = conductivity.has_value_in(name) or values.any(word => conductivity.is_meant_by(word))
+  if is_own or supplied.gives(conductivity) {
     fail mistake(explain_material(:gap_with_conductivity))
   }
 
@@ -201,9 +204,9 @@ fn check_gap(name: Str, values: [Str]) {
 }
 
 // A value that lacks its = would pass as part of the name, and the material's would take its place.
-fn check_name_for_replacements(name: Str, own: Fields, material: Fields) {
+fn check_name_for_replacements(name: Str, own: Fields, supplied: Fields) {
   for field in layer_fields {
-    is_taken = material.gives(field) and not own.gives(field)
+    is_taken = supplied.gives(field) and not own.gives(field)
     if is_taken and field.has_value_in(name) { fail missing_equals(field) }
   }
 }

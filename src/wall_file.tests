@@ -1,3 +1,4 @@
+import random
 import unicode
 
 const sample = """
@@ -396,7 +397,7 @@ test "a layer that still lacks a value, or gives an impossible one, is rejected"
 }
 
 test "a gap can't get a conductivity from its material, nor a solid a resistance" {
-  expect layer_complaint("gap Cavity material=gypsum {each("", "resistance=0.18")}")
+  expect layer_complaint("gap Cavity material=gypsum {each("", "resistance=0.18", "resistance=0")}")
     .starts_with("14: an air gap can't have a conductivity. Heat also crosses")
   expect layer_complaint("solid thickness=1mm conductivity=1 mu=1 material=foil-faced")
     == "14: a solid takes a conductivity, and only a gap takes a resistance"
@@ -444,4 +445,81 @@ test "a gap's material isn't taken for part of its name" {
     == "14: material needs an = before its value, as in material=wool"
   expect layer_complaint("gap {each("No material here", "Material woolen", "By wool")} {values}")
     == "nothing"
+}
+
+// A plain model of materials, which writes their values out on the layer's line.
+fn written_out(own: [Text], material: [Text]) -> Text {
+  has_vapor = own.any(word => word.starts_with("mu=") or word.starts_with("sd="))
+  taken = material.filter(word => {
+    key = word.cut('=').0
+    if key == "mu" or key == "sd" { not has_vapor } else { not own.any(it => it.cut('=').0 == key) }
+  })
+
+  "{own.join(" ")} {taken.join(" ")}"
+}
+
+// Gives the values that the bits choose. Each has the digits, so that it shows where it came from.
+fn some_values(bits: Int, digits: Int) -> List<Text> {
+  all = [
+    "thickness={digits}1mm",
+    "conductivity=0.{digits}2",
+    "resistance=0.{digits}3",
+    "mu={digits}4",
+    "sd={digits}5m",
+  ]
+  var chosen = List<Text>()
+  for i, value in all {
+    if (bits >> i) & 1 == 1 { chosen.push(value) }
+  }
+
+  chosen
+}
+
+// Both reports are made from the wall alone, so equal walls get equal reports.
+test "every mix of values gives the wall, or the mistake, that writing them out does" {
+  kind = each("solid", "gap")
+  material_name = each("board", "cavity", "sd5")
+  own_name = each("", "Own name")
+  name = if own_name.is_empty() { material_name } else { own_name }
+  for material_bits in 1..0b11000 {  // The rest have both mu and sd.
+    material = some_values(material_bits, 1)
+    definition = "material {material_name} {material.join(" ")}"
+    for own_bits in 0..32 {
+      own = some_values(own_bits, 2)
+      short = "{definition}\n{kind} {own_name} material={material_name} {own.join(" ")}"
+      long = "\n{kind} {name} {written_out(own, material)}"
+      problem = complaint_about(long)
+      expect (short, complaint_about(short)) == (short, problem)
+      if problem == "nothing" {
+        expect parse("{short}\n{sample}") == parse("{long}\n{sample}")
+      }
+    }
+  }
+}
+
+test "layers that share materials are each as if written out" (seed: u64) {
+  var rng = random.new(seed), short = Text(sample), long = Text(sample)
+  var defined = List<(Kind, List<Text>)>()
+  for step in 1..=20 {
+    is_new = defined.is_empty() or rng.below(4) == 0
+    if is_new {
+      kind: Kind = if rng.below(3) == 0 { :gap } else { :solid }
+      values = some_values(thermal_bits(kind) | (0b01000 << rng.below(2)), step + 30)
+      short.add("\nmaterial m{defined.size} {values.join(" ")}")
+      defined.push((kind, values))
+    } else {
+      index = rng.below(defined.size)
+      (kind, material) = defined[index]
+      own = some_values((rng.below(8) & thermal_bits(kind)) | (rng.below(3) << 3), step + 30)
+      short.add("\n{kind.name} {own.join(" ")} material=m{index}")
+      long.add("\n{kind.name} m{index} {written_out(own, material)}")
+    }
+  }
+
+  expect parse(short) == parse(long)
+}
+
+// Chooses a thickness, and the conductivity or resistance that suits the kind.
+fn thermal_bits(kind: Kind) -> Int {
+  if kind is :solid { 0b011 } else { 0b101 }
 }
