@@ -116,6 +116,22 @@ pub fn Fields.gives(self, field: Field) -> Bool {
 
 // Returns a layer's own values, and those of its material that it doesn't replace.
 pub fn Fields.filled_from(self, material: Fields) -> Fields {
+  // Each value comes from the layer's line if that has it, and otherwise from the material.
+  claim every field: Field {
+    is_own = if field is :mu | :sd {
+      @values.has(:mu) or @values.has(:sd)
+    } else {
+      @values.has(field)
+    }
+
+    result.values.get(field) == if is_own { @values.get(field) } else { material.values.get(field) }
+  }
+
+  // A material never changes a number that's on the layer's line.
+  claim every field: Field {
+    if @values.has(field) { result.values.get(field) == @values.get(field) }
+  }
+
   var values = @values
   for field, figure in material.values {
     if not @gives(field) { values[field] = figure }

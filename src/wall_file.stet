@@ -56,6 +56,13 @@ pub fn parse(text: Str) -> Wall {
 }
 
 fn Draft.add(edit self, words: [Str]) {
+  // No line changes a material or a layer that's above it.
+  claim every name: Text {
+    if (old @materials).has(name) { @materials.get(name) == (old @materials).get(name) }
+  }
+
+  claim @layers.size >= old @layers.size and @layers[..old @layers.size] == old @layers
+
   keyword = words.first() else return
   rest = words[1..]
   match keyword {
