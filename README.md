@@ -54,6 +54,34 @@ The table has to cover the indoor and the outdoor temperature. Saturation pressu
 line between its rows, which can hide slight condensation. So give one at least every 5 °C, and
 every 1 °C if any place in the wall is over 95% humid.
 
+## Materials
+
+Write a material's values once, and name it in any layer below. examples/materials.wall has these:
+
+    material  gypsum  thickness=12.5mm  conductivity=0.25  mu=8
+    material  wool    conductivity=0.04  mu=1
+
+    solid  Painted lining  material=gypsum  sd=5m
+    solid  Over studs      material=wool    thickness=50mm  conductivity=0.035
+    solid  Between studs   material=wool    thickness=140mm
+    solid                  material=gypsum
+
+Both reports are just what they'd be for these:
+
+    solid  Painted lining  thickness=12.5mm  conductivity=0.25   sd=5m
+    solid  Over studs      thickness=50mm    conductivity=0.035  mu=1
+    solid  Between studs   thickness=140mm   conductivity=0.04   mu=1
+    solid  gypsum          thickness=12.5mm  conductivity=0.25   mu=8
+
+A material has a name of one word, and one or more of `thickness`, `conductivity`, `resistance`, `mu`
+and `sd`. It can't have both `mu` and `sd`, or name another material. It needn't be used, but its line
+is checked all the same. Names are compared exactly, capitals too, and each is defined only once.
+
+A solid or a gap may name one material that's defined above it. It takes each value that its own line
+doesn't give, and the material's name if it has none. Its own `mu` or `sd` replaces whichever the
+material has, for that layer alone. An `sd` is taken as it stands, whatever the layer's thickness.
+The layer then has to meet the usual rules, so a gap can't use a material that has a conductivity.
+
 ## A year
 
 `--year` prints a year report instead. It needs seasons, in order, and one limit. examples/year.wall
@@ -135,6 +163,9 @@ its outflow, and the line is redrawn the moment a depth dries.
   though an ordinary one has 0.18.
 - **A gap needn't state `mu` or `sd`.** So a `mu` that's misspelled and also lacks its `=`, as in
   "gap Cavity my 5", passes as part of the name, and the gap gets air's.
+- **A material fills in whatever a layer's line doesn't give.** "solid Sheathing thickness 15mm
+  material=gypsum" is rejected for its missing `=`. But "Sheathing 15mm" and "Sheathing thikness 15mm"
+  pass as names, and the layer gets the material's thickness.
 
 ## What's proved and what's tested
 
@@ -142,6 +173,12 @@ The calculation uses exact fractions, so a profile that only touches saturation 
 
 The proofs start from the values that were read from the file, and end at exact numbers, before
 they're rounded and printed. They're about runs that finish: that none crashes is only tested.
+
+Proved of materials:
+- Filling in a layer's values from a material's keeps each of the layer's own, and adds exactly those
+  that it lacks, with `mu` and `sd` counted as one. Finding the material that a line names, and making
+  the layer from those values, is only tested.
+- Reading a line never changes a material or a layer that's above it.
 
 Proved of the saturation table:
 - It's accepted exactly when it has at least two rows, no temperature comes twice, and pressure never
@@ -191,8 +228,10 @@ Only tested:
   dries. The model checks at each step that no water is made or lost, and that its line is never above
   saturation and is at it wherever there's water.
 - That starting the list at another season, or splitting a season, doesn't change the verdict.
+- That a wall with materials is the same as with their values written out. It's compared for every
+  mix of values on a material and a layer, and on generated walls whose layers share materials.
 - Reading the file into values and rows, and the wording of each rejection.
-- Recognizing a gap that's entered as a solid, or a value that's hidden in a gap's name, and the
+- Recognizing a gap that's entered as a solid, or a value that's hidden in a layer's name, and the
   cautions.
 - Rounding and printing the numbers, the totals of the resistances, and the rest of the report.
   That includes listing each zone, in order, with the faces that it reaches. Both tables and the zones

@@ -5,6 +5,7 @@ import server/scenarios { CommandResult, run_command, start_command }
 const block: [u8] = embed "../examples/block.wall"
 const block_report: [u8] = embed "../examples/block.report"
 const cavity: [u8] = embed "../examples/cavity.wall"
+const studs: [u8] = embed "../examples/materials.wall"
 const twelve_months: [u8] = embed "../examples/year.wall"
 
 fn with_tool(scene: fn()) {
@@ -220,6 +221,19 @@ test "a damaged file doesn't crash or hang --year" (position: u16, new_byte: u8?
     wall = survey_file(input).wall catch _ { return 0 }
     year = follow_year(wall) catch _ { return 0 }
     year_report.write(wall, year).size
+  })
+}
+
+test "the README's example of materials gives the report of its values written out" with scenarios {
+  written_out = wall_with("""
+    solid  Painted lining  thickness=12.5mm  conductivity=0.25   sd=5m
+    solid  Over studs      thickness=50mm    conductivity=0.035  mu=1
+    solid  Between studs   thickness=140mm   conductivity=0.04   mu=1
+    solid  gypsum          thickness=12.5mm  conductivity=0.25   mu=8
+    """)
+  with_tool(() => {
+    result = run_command("-", input: studs)
+    expect result.exit_code == 0 and result == run_command("-", input: written_out.bytes)
   })
 }
 
