@@ -19,3 +19,15 @@ test "$code" = 1
 test "$(grep -c '^   outer face' out)" = 300
 grep -q '^Total  *300.00  *3.170  *1.500$' out
 grep -q '200. Sheet: from 199.00 to 200.00 mm, all through the layer' out
+
+# The same wall gives the same report when each layer names one of 100,000 materials.
+awk 'BEGIN {
+  for (i = 1; i <= 100000; i++) printf "material m%d conductivity=0.1%08d mu=5\n", i, i
+}
+$1 == "solid" { print "solid Sheet thickness=1mm material=m" ++layer; next }
+{ print }' large.wall > materials.wall
+
+code=0
+"$PROGRAM" materials.wall > materials.out || code=$?
+test "$code" = 1
+cmp out materials.out
