@@ -172,12 +172,13 @@ its outflow, and the line is redrawn the moment a depth dries.
 The calculation uses exact fractions, so a profile that only touches saturation counts as wet.
 
 The proofs start from the values that were read from the file, and end at exact numbers, before
-they're rounded and printed. They're about runs that finish: that none crashes is only tested.
+they're rounded and printed. So it's only tested that your file is read as you wrote it, that a good
+file is accepted and a bad one rejected, and that no run crashes.
 
 Proved of materials:
-- Filling in a layer's values from a material's keeps each of the layer's own, and adds exactly those
-  that it lacks, with `mu` and `sd` counted as one. Finding the material that a line names, and making
-  the layer from those values, is only tested.
+- A layer keeps each value of its own, and takes from its material exactly those that it lacks. `mu`
+  and `sd` count as one value. Finding the right material, and making the layer from those values, is
+  only tested.
 - Reading a line never changes a material or a layer that's above it.
 
 Proved of the saturation table:
@@ -195,30 +196,30 @@ Proved of the profiles:
 - Vapor pressure runs in the same way by each layer's vapor resistance, between the two airs'
   humidity times saturation pressure.
 - A solid's thermal resistance is its thickness over its conductivity, and a gap's is the one stated.
-  A layer that's declared a gap is refused if a conductivity was read for it.
+- The check of a layer's values refuses a gap that has a conductivity. That each `gap` line's values
+  reach that check is only tested.
 
 Proved of condensation, for every place and not just for samples:
 - A place in a layer is in a wet zone exactly when its vapor pressure reaches the table's saturation
   pressure for its temperature.
-- A place's depth is the thickness of the layers before it, plus its share of its own layer. It's wet
-  exactly when that depth is between those of the ends of one of its layer's zones.
-- No place in a layer is more humid than its most humid place. A layer has no such place exactly when
-  one of its faces is as humid as any.
-- A layer's row in the table of profiles is marked WET exactly when its place is in a zone, and a
-  layer has such a row exactly when it has a zone.
+- The zones' depths are right: a place in a layer is wet exactly when its depth from the inner surface
+  is within one of that layer's zones.
+- A layer's most humid place is always found, whether it's inside the layer or at a face.
+- In the table of profiles, a row is marked WET exactly when its place is in a zone. Each layer that
+  has a zone gets a WET row, however thin the zone is.
 - The usual report ends with the verdict, which begins with CONDENSATION if any place is wet, and
   otherwise with NO CONDENSATION. The exit code is 1 or 0 to match, or 3 if writing failed.
 - A file never gets 0 or 1 unless its wall was calculated. One whose contents are rejected gets 2 and
   no report.
 
 Proved of the year:
-- At each depth that holds water, more vapor has flowed in than out, so none has less than no water.
-  Turning that into grams, and adding them up, is only tested.
-- A season's vapor line, averaged over its days, is a tight string below the points that it's given.
-  It's tied to the first and the last, passes over none, and meets one wherever water is left. Working
-  out those points from the two airs, saturation and the earlier seasons' water is only tested.
+- No depth ends a season with less than no water. Working out its grams is only tested.
+- One step in drawing the vapor line: pulling a string tight below a set of points. That those are
+  the right points for your wall is only tested. So it isn't proved that the line is never above
+  saturation, or that it's at saturation wherever there's water.
 - Unless a surface was found to be wet, the verdict is the first that fits the seasons' totals and the
   file's limit. So a wall never passes if every total is above zero, or if any is above the limit.
+  The totals themselves are only tested.
 - With `--year`, the printed report ends with that verdict's line, and the exit code is 0 exactly for
   DRIES OUT and NO CONDENSATION, once the report is written. The line's words are only tested.
 
