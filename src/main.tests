@@ -590,3 +590,46 @@ test "both reports reject a mistake in a material or its use" with scenarios {
     expect run_command("--year -", input: year_with(lines).bytes) == rejection(message)
   })
 }
+
+// The cases from here on came with the ticket about five slips.
+fn wall_of(layers: Str, table: Str = rows) -> Text {
+  """
+    indoor temperature=20 humidity=50% surface-resistance=0.13
+    outdoor temperature=-5 humidity=80% surface-resistance=0.04
+    {layers}
+    {table}
+    """
+}
+
+const two_seasons = """
+  season Winter days=90 indoor=20 indoor-humidity=50% outdoor=-5 outdoor-humidity=80%
+  season Summer days=275 indoor=20 indoor-humidity=55% outdoor=15 outdoor-humidity=70%
+  limit water=500g
+  """
+
+// Expects both reports to reject the wall, with a message that has these words.
+fn expect_rejected(wall: Str, words: Str, year: Str = two_seasons) {
+  with_tool(() => {
+    result = run_command("-", input: wall.bytes)
+    expect result.exit_code == 2 and result.stdout == ""
+    expect result.stderr.contains(words)
+    expect run_command("--year -", input: "{wall}\n{year}".bytes) == result
+  })
+}
+
+test "an air gap can't pass as a solid by a longer name, or by a material" with scenarios {
+  (material, gap) = each(
+    ("", "solid Air gap between block and brick thickness=50mm conductivity=0.03 mu=1"),
+    (
+      "material air-gap conductivity=0.03 mu=1",
+      "solid Behind brick thickness=50mm material=air-gap",
+    ),
+  )
+  wall = wall_of("""
+    {material}
+    solid Block thickness=100mm conductivity=1.1 sd=20m
+    {gap}
+    solid Brick thickness=100mm conductivity=0.77 mu=10
+    """)
+  expect_rejected(wall.replace("50%", "75%"), "radiation")
+}
