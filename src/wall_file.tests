@@ -523,3 +523,58 @@ test "layers that share materials are each as if written out" (seed: u64) {
 fn thermal_bits(kind: Kind) -> Int {
   if kind is :solid { 0b011 } else { 0b101 }
 }
+
+// Words that a name is drawn from: for a gap, its sort, its place, its size and what fills it.
+table NameWord | spelling: Str {
+  air          | "air"
+  gap          | "Gap"
+  cavity       | "cavity"
+  void         | "VOID"
+  closed       | "closed"
+  narrow       | "narrow"
+  behind       | "behind"
+  between      | "between"
+  size         | "50mm"
+  brick        | "brick"
+  wool         | "wool"
+}
+
+type Name = List<NameWord> where it.size <= 4
+
+fn spelled(name: [NameWord], joint: Str) -> Text { name.map(word => word.spelling).join(joint) }
+
+// Its conductivity is one that's often given to air, but isn't enough to give it away.
+const airy_values = "thickness=50mm conductivity=0.03 mu=1"
+
+fn is_told_about_gaps(lines: Str) -> Bool { layer_complaint(lines).contains(why_gaps_differ) }
+
+test "no solid is named an air gap, whatever else its name says" (
+  before: Name,
+  after: Name,
+  c: Char,
+) {
+  // These would make another word, a field, a comment or a line.
+  if unicode.is_letter(c) or unicode.is_digit(c) or c is '=' | '#' or is_line_break(c) { return }
+
+  for joint in [" ", "-", "{c}", " {c} "] {
+    for (air, gap) in [("air", "gap"), ("AIR", "Gap")] {
+      name = [spelled(before, joint), air, gap, spelled(after, joint)].join(joint)
+      expect is_told_about_gaps("solid {name} {airy_values}")
+    }
+  }
+}
+
+test "a solid's material's name is judged just as its own is" (name: Name, last: NameWord) {
+  word = "{spelled(name + [last], each("-", "_"))}-2"  // The sample already has a plain wool.
+  is_gap = is_told_about_gaps("solid {word} {airy_values}")
+  for (on_material, on_layer) in [
+    (airy_values, ""),
+    ("conductivity=0.03", "thickness=50mm mu=1"),
+    ("mu=5", airy_values),
+  ] {
+    for own_name in ["", "Behind brick"] {
+      lines = "material {word} {on_material}\nsolid {own_name} material={word} {on_layer}"
+      expect (lines, is_told_about_gaps(lines)) == (lines, is_gap)
+    }
+  }
+}
