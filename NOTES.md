@@ -29,6 +29,7 @@ The owner settled the earlier ones, and README.md gives the limit that each leav
 10. A material never changes a number. A report shows just what it would with the values written out
     on each layer's line.
 11. What one layer replaces never changes another layer.
+12. Putting an air gap's name and conductivity in a material never gets it past a check.
 
 ## Other rules
 - The saturation table's rows may come in any order. It's rejected if it gives a temperature twice,

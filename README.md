@@ -81,6 +81,7 @@ A solid or a gap may name one material that's defined above it. It takes each va
 doesn't give, and the material's name if it has none. Its own `mu` or `sd` replaces whichever the
 material has, for that layer alone. An `sd` is taken as it stands, whatever the layer's thickness.
 The layer then has to meet the usual rules, so a gap can't use a material that has a conductivity.
+Nor can a solid use one that's named like an air gap, whatever its own name is.
 
 ## A year
 
@@ -154,10 +155,13 @@ its outflow, and the line is redrawn the moment a depth dries.
   caution with one every 5 °C. With only its first and last rows it's dry even at 70%, and exits with
   0 after a caution.
 - **Surfaces resist heat, but not vapor,** as in ISO 13788.
-- **A gap that's entered as a solid can be missed.** It's rejected if its name has only English words
-  for a gap, its sort, its size and its place, such as "Closed air gap 5 cm" or "Cavity behind brick".
-  It's also rejected if it has still air's values: a conductivity from 0.022 to 0.028, and a mu of at
-  most 1. Any other passes with no warning, such as "Stud cavity" with a conductivity of 0.03.
+- **A gap that's entered as a solid can be missed.** It's rejected if its name, or its material's,
+  has the words "air gap" in a row, in any capitals and whatever marks part them. That includes "Wool
+  in the air gap". It's rejected if either name is made only of the few words for a gap, its sort and
+  its size that src/air_gaps.stet lists, with perhaps one neighbor, as "Closed air space 5 cm" and
+  "Cavity behind brick" are. It's also rejected if it has still air's values: a conductivity from
+  0.022 to 0.028, and a mu of at most 1. Any other passes with no warning. With a conductivity of
+  0.03, so do "Stud cavity", "Narrow air gaps", "Narrow airgap" and "Cavity between block and brick".
 - **A gap's stated resistance is taken at its word,** even if it was worked out from a conductivity.
   A 50 mm gap with `resistance=2` gets a caution and a verdict, and with `resistance=1.7` no caution,
   though an ordinary one has 0.18.

@@ -27,13 +27,15 @@ const labels: List<Text> = [
 
 pub table Clue | description: Str {
   by_name      | "is named like an air gap"
+  by_material  | "has a material that's named like an air gap"
   by_values    | "has the conductivity and vapor resistance of still air"
 }
 
 // Returns why this solid must really be a gap, or none if it needn't be.
-pub fn clue_to_gap(layer: Layer) -> Clue? {
+pub fn clue_to_gap(layer: Layer, material_name: Str? = none) -> Clue? {
   :solid(conductivity) = layer.material else return none
   if is_gap_name(layer.name) { return :by_name }
+  if material_name is some(name) and is_gap_name(name) { return :by_material }
 
   // Foams that insulate as well as still air resist vapor far more, and wools conduct more.
   conducts_like_air = lowest_air_conductivity <= conductivity <= highest_air_conductivity
@@ -44,8 +46,12 @@ pub fn clue_to_gap(layer: Layer) -> Clue? {
   }
 }
 
-// Every word has to fit, so that "Cavity insulation" and "Air barrier" can be solids.
 fn is_gap_name(name: Str) -> Bool {
+  names.has_phrase(name, "air gap") or describes_only_a_gap(name)
+}
+
+// Every word has to fit, so that "Cavity insulation" and "Air barrier" can be solids.
+fn describes_only_a_gap(name: Str) -> Bool {
   words = names.words(name).filter(word => word != "the")
 
   // The word after one of these names the layer's neighbor, which may be anything.

@@ -58,14 +58,15 @@ const endings: List<Text> = [
   "(25 mm wide)", "behind the brick", "between battens",
 ]
 
-test "a gap's name is one however it's described, until it names a material" {
+test "a gap's name is one however it's described, and only \"air gap\" outweighs a filling" {
   for description in descriptions {
     for noun in nouns {
+      once_filled: Clue? = if noun == "air gap" { :by_name } else { none }
       for ending in endings {
         name = "{description} {noun} {ending}"
         expect (name, clue_to_gap(named(name))) == (name, :by_name)
-        expect clue_to_gap(named("Wool in {name}")) is none
-        expect clue_to_gap(named("{description} {noun} insulation {ending}")) is none
+        expect clue_to_gap(named("Wool in {name}")) == once_filled
+        expect clue_to_gap(named("{description} {noun} insulation {ending}")) == once_filled
       }
     }
   }
@@ -73,7 +74,22 @@ test "a gap's name is one however it's described, until it names a material" {
 
 test "a solid isn't a gap just for being next to one" {
   expect clue_to_gap(named(each("Layer behind the cavity", "Outer layer between gaps"))) is none
-  expect clue_to_gap(named("Inner layer behind the air gap")) is none
+  expect clue_to_gap(named("Inner layer behind the air space")) is none
+}
+
+test "a name with \"air gap\" in it is a gap's, even if the layer only touches one" {
+  name = each(
+    "Air gap 50mm thick",
+    "Narrow air gap",
+    "Wool in the air gap",
+    "Inner layer behind the air gap",
+  )
+  expect clue_to_gap(named(name)) == :by_name
+}
+
+test "\"air gap\" has to be those two words, in a row" {
+  name = each("Stair gap filler", "Air gaper", "Gap air seal", "Air and gap seal", "Air 2 gap seal")
+  expect clue_to_gap(named(name)) is none
 }
 
 test "a cavity that's said to be filled is a solid" {
@@ -89,7 +105,7 @@ test "a cavity that's said to be filled is a solid" {
 
 test "a solid may have such a word in its name" {
   name =
-    each("Cavity insulation", "Air barrier", "Aircrete", "Wool in the air gap", "Layer 2", "煉瓦")
+    each("Cavity insulation", "Air barrier", "Aircrete", "Wool in the cavity", "Layer 2", "煉瓦")
   expect clue_to_gap(named(name)) is none
 }
 

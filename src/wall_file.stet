@@ -180,7 +180,7 @@ fn parse_layer(kind: Kind, words: [Str], materials: Materials) -> Layer {
     vapor: given_vapor_resistance(given) else default_vapor_resistance(kind, name),
   }
 
-  if air_gaps.clue_to_gap(layer) is some(clue) {
+  if air_gaps.clue_to_gap(layer, material_name) is some(clue) {
     fail mistake(
       "this solid {clue.description}, and an air gap isn't a solid. {why_gaps_differ} "
         + "Enter it as a gap with its own thermal resistance, as in resistance=0.18"

@@ -489,6 +489,14 @@ test "every mix of values gives the wall, or the mistake, that writing them out 
       short = "{definition}\n{kind} {own_name} material={material_name} {own.join(" ")}"
       long = "\n{kind} {name} {written_out(own, material)}"
       problem = complaint_about(long)
+
+      // Writing the values out loses the material's name, which is judged too.
+      if problem == "nothing" and kind == "solid" and material_name == "cavity" {
+        expect complaint_about(short)
+          .starts_with("2: this solid has a material that's named like an air gap")
+        continue
+      }
+
       expect (short, complaint_about(short)) == (short, problem)
       if problem == "nothing" {
         expect parse("{short}\n{sample}") == parse("{long}\n{sample}")
