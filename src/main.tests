@@ -633,3 +633,23 @@ test "an air gap can't pass as a solid by a longer name, or by a material" with 
     """)
   expect_rejected(wall.replace("50%", "75%"), "radiation")
 }
+
+test "a cavity that's rejected as a solid may be a filled one" with scenarios {
+  wall = wall_of("""
+    solid Gypsum board thickness=12.5mm conductivity=0.25 mu=8
+    solid Service cavity thickness=140mm conductivity=0.04 mu=1
+    solid Vapor barrier thickness=0.2mm conductivity=0.33 sd=50m
+    solid Mineral wool thickness=140mm conductivity=0.04 mu=1
+    gap Cavity thickness=50mm resistance=0.18
+    solid Brick thickness=102.5mm conductivity=0.77 mu=10
+    """)
+  expect_rejected(wall, "filled")
+
+  // Following that advice shows the condensation.
+  with_tool(() => {
+    expect run_command("-", input: wall.replace("Service cavity", "Wool").bytes).stdout.ends_with(
+      "2. Wool: from 136.40 to 152.50 mm, reaching its outer face\n"
+        + "  3. Vapor barrier: from 152.50 to 152.52 mm, reaching its inner face\n"
+    )
+  })
+}
