@@ -586,3 +586,25 @@ test "a solid's material's name is judged just as its own is" (name: Name, last:
     }
   }
 }
+
+// A name can't show what's in a space, so a designer who's only told to make it a gap could take
+// real insulation out of the wall.
+test "a solid that's rejected for a name is told how to stay a solid, and that works" (
+  name: Name,
+  last: NameWord,
+) {
+  word = "{spelled(name + [last], "-")}-2"
+  definition = "material {word} {airy_values}"
+  lines = each(
+    "solid {word} {airy_values}",
+    "{definition}\nsolid material={word}",
+    "{definition}\nsolid Batt material={word}",
+  )
+  message = layer_complaint(lines)
+  if message == "nothing" { return }
+
+  expect message.contains("Enter it as a gap with its own thermal resistance")
+  expect message.contains("if the space is filled, or the layer is really solid, keep it a solid")
+  expect message.contains("name it, or its material, for what it's made of")
+  expect added_layers(lines.replace(word, "Fleece"))[0].material == :solid(0.03)
+}
