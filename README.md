@@ -162,6 +162,10 @@ its outflow, and the line is redrawn the moment a depth dries.
   "Cavity behind brick" are. It's also rejected if it has still air's values: a conductivity from
   0.022 to 0.028, and a mu of at most 1. Any other passes with no warning. With a conductivity of
   0.03, so do "Stud cavity", "Narrow air gaps", "Narrow airgap" and "Cavity between block and brick".
+- **A real solid can be taken for a gap.** Wool that's named "Service cavity" is rejected. As the
+  message says, if the space is filled, keep it a solid and name it, or its material, for what it's
+  made of. Nothing checks which you choose. Making it a gap can hide condensation, and so can renaming
+  a space that's really empty.
 - **A gap's stated resistance is taken at its word,** even if it was worked out from a conductivity.
   A 50 mm gap with `resistance=2` gets a caution and a verdict, and with `resistance=1.7` no caution,
   though an ordinary one has 0.18.

@@ -180,12 +180,7 @@ fn parse_layer(kind: Kind, words: [Str], materials: Materials) -> Layer {
     vapor: given_vapor_resistance(given) else default_vapor_resistance(kind, name),
   }
 
-  if air_gaps.clue_to_gap(layer, material_name) is some(clue) {
-    fail mistake(
-      "this solid {clue.description}, and an air gap isn't a solid. {why_gaps_differ} "
-        + "Enter it as a gap with its own thermal resistance, as in resistance=0.18"
-    )
-  }
+  if air_gaps.clue_to_gap(layer, material_name) is some(clue) { fail mistake(explain_clue(clue)) }
 
   layer
 }
@@ -301,6 +296,17 @@ fn explain_material(error: MaterialError) -> Text {
     :gap_without_resistance => "an air gap needs its own thermal resistance, as in resistance=0.18"
     :solid_with_resistance => "a solid takes a conductivity, and only a gap takes a resistance"
     :solid_without_conductivity => "a solid needs a conductivity, as in conductivity=0.04"
+  }
+}
+
+fn explain_clue(clue: air_gaps.Clue) -> Text {
+  as_a_gap = "this solid {clue.description}, and an air gap isn't a solid. {why_gaps_differ} "
+    + "Enter it as a gap with its own thermal resistance, as in resistance=0.18"
+  match clue {
+    // A name may only say where the layer is, and making insulation a gap can hide condensation.
+    :by_name | :by_material => "{as_a_gap}. But if the space is filled, or the layer is really "
+      + "solid, keep it a solid and name it, or its material, for what it's made of"
+    :by_values => as_a_gap
   }
 }
 

@@ -92,6 +92,7 @@ test "a gap that's entered as a solid is rejected with the reason" {
     "6: this solid has the conductivity and vapor resistance of still air"
   )
   expect by_name.contains("overstate") and by_values.contains("overstate")
+  expect by_values.ends_with("as in resistance=0.18")  // No other name would get it accepted.
 }
 
 test "a gap's value that lacks its = isn't taken for part of its name" {
