@@ -653,3 +653,44 @@ test "a cavity that's rejected as a solid may be a filled one" with scenarios {
     )
   })
 }
+
+const timber_frame = """
+  solid Gypsum thickness=12.5mm conductivity=0.25 mu=8
+  solid Wool thickness=140mm conductivity=0.04 mu=1
+  solid OSB thickness=12mm conductivity=0.13 mu=50
+  gap Cavity thickness=50mm resistance=0.18
+  solid Brick thickness=102.5mm conductivity=0.77 mu=10
+  """
+
+test "a table in hPa is rejected" with scenarios {
+  wall = wall_of(timber_frame, """
+    saturation -10 2.59
+    saturation -5 4.01
+    saturation 0 6.11
+    saturation 5 8.72
+    saturation 10 12.27
+    saturation 15 17.04
+    saturation 20 23.37
+    """)
+  example = twelve_months.utf8_lossy()
+  months = example.lines().filter(line => line.starts_with("season ")).join("\n")
+  expect_rejected(wall, "Pa", year: "{months}\nlimit water=500g")
+}
+
+test "a table may have just 100 Pa at 0 °C, and less below that" with scenarios {
+  wall = wall_of(timber_frame, """
+    saturation -10 42
+    saturation -5 66
+    saturation 0 100
+    saturation 5 143
+    saturation 10 201
+    saturation 15 279
+    saturation 20 382
+    """)
+  expect_year("{wall}\n{two_seasons}", 1, [
+    "Winter: 661.8 g/m², condenses",
+    "Summer: 0.0 g/m²",
+    "Between 2. Wool and 3. OSB: up to 661.8 g/m²",
+    "OVER THE LIMIT",
+  ])
+}
