@@ -1,8 +1,12 @@
 // The designer's table of saturation pressure by temperature.
 import ./fraction { Exact, Figure, Fraction, Positive, exactly }
 
+// Water has 611 Pa at 0 °C, so a table with less than this is in another unit, such as hPa or kPa.
+pub const least_pressure_from_freezing: Figure = 100
+
 // A temperature in °C, and its saturation pressure in Pa.
 pub data Row { temperature: Figure, pressure: Positive }
+  where temperature < 0 or pressure >= least_pressure_from_freezing
 
 // Two neighboring rows. Between them, saturation pressure follows a straight line.
 pub data Segment { colder: Row, warmer: Row }

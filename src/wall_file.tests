@@ -609,3 +609,22 @@ test "a solid that's rejected for a name is told how to stay a solid, and that w
   expect message.contains("name it, or its material, for what it's made of")
   expect added_layers(lines.replace(word, "Fleece"))[0].material == :solid(0.03)
 }
+
+test "a row is read exactly when it's below freezing or has at least 100 Pa" (
+  degrees: Figure,
+  pascals: Positive,
+) {
+  temperatures: List<Figure> = [max(degrees, absolute_zero), -0.000000001, 0, 0.000000001]
+  pressures: List<Positive> = [pascals, 99.999999999, 100]
+  for temperature in temperatures {
+    for pressure in pressures {
+      (first, second) = (plain(temperature), plain(pressure))
+      if temperature < 0 or pressure >= 100 {
+        expect parse_row([first, second]) == Row { temperature, pressure }
+      } else {
+        expect complaint("20 2337", "{first} {second}")
+          .starts_with("8: saturation pressures are in Pa")
+      }
+    }
+  }
+}
