@@ -52,7 +52,8 @@ A solid needs `mu` or `sd`. A gap with neither has a `mu` of 1.
 
 The table has to cover the indoor and the outdoor temperature. Saturation pressure follows a straight
 line between its rows, which can hide slight condensation. So give one at least every 5 °C, and
-every 1 °C if any place in the wall is over 95% humid.
+every 1 °C if any place in the wall is over 95% humid. Pressures are in Pa, and a row at 0 °C or
+warmer is rejected if it has less than 100.
 
 ## Materials
 
@@ -154,6 +155,9 @@ its outflow, and the line is redrawn the moment a depth dries.
   At 61% indoors, the wall in examples/block.wall is wet with a row every 1 °C, but dry with no
   caution with one every 5 °C. With only its first and last rows it's dry even at 70%, and exits with
   0 after a caution.
+- **A table in the wrong unit can be missed.** It's only caught by a row at 0 °C or warmer that's
+  below 100. So one in hPa is believed if it has no row from 0 °C to about 45 °C, and so is any whose
+  numbers are too large, or only somewhat too small.
 - **Surfaces resist heat, but not vapor,** as in ISO 13788.
 - **A gap that's entered as a solid can be missed.** It's rejected if its name, or its material's,
   has the words "air gap" in a row, in any capitals and whatever marks part them. That includes "Wool

@@ -319,7 +319,10 @@ fn draw_rows(edit rng: random.Rng) -> List<(F64, F64)> {
     )
   }
 
-  rows
+  // A file with less than 100 Pa at 0 °C or warmer is rejected, which wall_file.tests covers.
+  rows.map(
+    ((degrees, pascals)) => (degrees, if degrees < 0.0 { pascals } else { max(pascals, 100.0) })
+  )
 }
 
 fn draw_climate(edit rng: random.Rng, rows: [(F64, F64)]) -> Climate {

@@ -25,5 +25,5 @@ test "a table that can't be right is rejected" {
   expect Table([]) fails :too_few_rows
   expect Table([row(0, 611)]) fails :too_few_rows
   expect Table([row(0, 611), row(5, 872), row(0, 611)]) fails :repeated(0)
-  expect Table([row(0, 611), row(5, 87)]) fails :falls(..)
+  expect Table([row(0, 611), row(5, 187)]) fails :falls(..)
 }

@@ -3,7 +3,7 @@ import ./air_gaps
 import ./fields { Field, Fields, Mistake, mistake }
 import ./fraction { Figure, Positive, figure_scale, plain }
 import ./names
-import ./saturation { Row, Table, TableError }
+import ./saturation { Row, Table, TableError, least_pressure_from_freezing }
 import ./wall {
   Air, Days, Kind, Layer, Material, MaterialError, NonNegative, Percent, Season, VaporResistance,
   Wall, Weather,
@@ -250,8 +250,15 @@ fn parse_row(words: [Str]) -> Row {
     words else fail mistake("expected a temperature and a pressure, as in saturation 20 2337")
   temperature = fields.parse_figure(degrees)
   if temperature < absolute_zero { fail mistake("{degrees} °C is below absolute zero") }
-  pressure = Positive.of(fields.parse_figure(pascals))
-    else fail mistake("a saturation pressure must be above 0")
+  figure = fields.parse_figure(pascals)
+  if temperature >= 0 and figure < least_pressure_from_freezing {
+    fail mistake(
+      "saturation pressures are in Pa, and {pascals} is too low for {degrees} °C; "
+        + "water has 611 Pa at 0 °C, so check that the table isn't in hPa or kPa"
+    )
+  }
+
+  pressure = Positive.of(figure) else fail mistake("a saturation pressure must be above 0")
   Row { temperature, pressure }
 }
 

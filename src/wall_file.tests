@@ -186,6 +186,10 @@ test "mistakes in the table" {
   expect complaint("-5 401", "-5")
     == "9: expected a temperature and a pressure, as in saturation 20 2337"
   expect complaint("-5 401", "-5 0") == "9: a saturation pressure must be above 0"
+  expect complaint("2337", "0").starts_with("8: saturation pressures are in Pa")
+  expect complaint("2337", "2.337")
+    == "8: saturation pressures are in Pa, and 2.337 is too low for 20 °C; "
+      + "water has 611 Pa at 0 °C, so check that the table isn't in hPa or kPa"
   expect complaint("-5 401", "-300 1") == "9: -300 °C is below absolute zero"
   expect complaint("-5 401", "20 401") == "the saturation table gives 20 °C twice"
   expect complaint("2337", "233")
