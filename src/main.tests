@@ -694,3 +694,26 @@ test "a table may have just 100 Pa at 0 °C, and less below that" with scenarios
     "OVER THE LIMIT",
   ])
 }
+
+test "names may have numbers and units that make no length, or one that's given" with scenarios {
+  wall = wall_of("""
+    material gypsum thickness=12.5mm conductivity=0.25 mu=8
+    material film thickness=0.2mm conductivity=0.33 sd=50m
+    material cavity-wool conductivity=0.04 mu=1
+    material osb-12mm thickness=12mm conductivity=0.13 mu=50
+    solid Lining 15mm material=gypsum thickness=15mm
+    gap Level 2 M&E void thickness=25mm resistance=0.18
+    solid Retarder 2 m material=film sd=2m
+    solid Stud cavity wool 5 kg/m² material=cavity-wool thickness=140mm
+    solid material=osb-12mm
+    gap Cavity 0.18 m²K/W thickness=50mm resistance=0.18
+    solid Brick thickness=102.5mm conductivity=0.77 mu=10
+    """)
+  name = each("Cavity 0.18 m²K/W", "Cavity, vents 500 mm2/m", "Cavity, ties 4/m²")
+  expect_year("{wall.replace("Cavity 0.18 m²K/W", name)}\n{two_seasons}", 0, [
+    "Winter: 273.6 g/m², condenses",
+    "Summer: 0.0 g/m²",
+    "Between 4. Stud cavity wool 5 kg/m² and 5. osb-12mm: up to 273.6 g/m²",
+    "DRIES OUT",
+  ])
+}
