@@ -632,3 +632,44 @@ test "a row is read exactly when it's below freezing or has at least 100 Pa" (
     }
   }
 }
+
+// Returns names that have a number and then this unit, each with whether that makes a length. The
+// character is tried between the two, and straight after them.
+fn names_with(unit: Str, c: Char) -> List<(Text, Bool)> {
+  var found = List<(Text, Bool)>()
+  for (number, spelling) in [("Board 15", Text(unit)), ("Board 2x0.5", unicode.upper(unit))] {
+    for joint in ["", " ", "-", "\u{a0}", "\u{202f}", "\u{2011}"] {
+      start = "{number}{joint}{spelling}"
+      for end in ["", " thick", ")", ",", "-deep", "³"] { found.push(("{start}{end}", true)) }
+      for end in ["x", "é", "2", "²", "/s", "&E"] { found.push(("{start}{end}", false)) }
+    }
+
+    for joint in ["/", " kg/", " - ", ", ", " (", "x"] {
+      found.push(("{number}{joint}{spelling}", false))
+    }
+
+    // These would make another unit, a field, a comment or a line.
+    if c is 'm' | 'M' | '=' | '#' or is_line_break(c) { continue }
+
+    is_joint = c.is_space() or c is '-' | '‐' | '‑'
+    found.push(("{number}{c}{spelling}", is_joint or unicode.is_digit(c)))
+    runs_on = unicode.is_letter(c) or unicode.is_digit(c) or c is '²' | '/' | '&'
+    found.push(("{number}{spelling}{c}", not runs_on))
+  }
+
+  found
+}
+
+test "a gap with no mu or sd is rejected exactly when its name has a length in m" (c: Char) {
+  for unit in ["m", "mm"] {
+    for (name, is_length) in names_with(unit, c) {
+      expected = if is_length and unit == "m" {
+        "6: the length in this gap's name"
+      } else {
+        "nothing"
+      }
+
+      expect (name, complaint("Cavity", name).starts_with(expected)) == (name, true)
+    }
+  }
+}
