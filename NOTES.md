@@ -39,6 +39,8 @@ The owner settled the earlier ones, and README.md gives the limit that each leav
 - A gap is rejected if its name has `mu`, `μ`, `sd`, `conductivity` or `λ` followed by a number, as
   in "Cavity sd 5m", since that's a value which lacks its `=`. So is a gap that has neither `mu` nor
   `sd`, if its name has a length in meters, which could be a misspelled `sd`.
+- In a length, the space may be any of Unicode's, such as a no-break one, and the hyphen may be U+2010
+  or U+2011, but not a dash. A run of ordinary spaces or tabs counts as one space.
 - A layer is rejected if its own name has a key followed by a number, and it would take that value
   from its material, as in "solid Sheathing thickness 15mm material=gypsum". That's a value which
   lacks its `=`, so rule 6 comes before the ticket for materials. `mu` and `sd` count as one value.

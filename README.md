@@ -48,7 +48,10 @@ and 3 if the report couldn't be written. Give `-` as the file to read standard i
 | `mu` | how many times more the material resists vapor than still air does |
 | `sd` | in place of `mu`, the thickness of air that would resist vapor as much, written with `m` |
 
-A solid needs `mu` or `sd`. A gap with neither has a `mu` of 1.
+A solid needs `mu` or `sd`. A gap with neither has a `mu` of 1, but is rejected if its name has a
+length in m, which could be meant as its `sd`. In a name, a length is a number, then perhaps a space
+or a hyphen, then `mm` or `m` in any capitals, with no letter, digit, `²`, `/` or `&` straight after
+it. So "Cavity 0.18 m²K/W" and "Level 2 M&E void" have none.
 
 The table has to cover the indoor and the outdoor temperature. Saturation pressure follows a straight
 line between its rows, which can hide slight condensation. So give one at least every 5 °C, and
@@ -174,7 +177,8 @@ its outflow, and the line is redrawn the moment a depth dries.
   A 50 mm gap with `resistance=2` gets a caution and a verdict, and with `resistance=1.7` no caution,
   though an ordinary one has 0.18.
 - **A gap needn't state `mu` or `sd`.** So a `mu` that's misspelled and also lacks its `=`, as in
-  "gap Cavity my 5", passes as part of the name, and the gap gets air's.
+  "gap Cavity my 5", passes as part of the name, and the gap gets air's. So does such an `sd` if it
+  isn't written as a length, as in "ds 5 meters" or "ds 5m/side".
 - **A material fills in whatever a layer's line doesn't give.** "solid Sheathing thickness 15mm
   material=gypsum" is rejected for its missing `=`. But "Sheathing 15mm" and "Sheathing thikness 15mm"
   pass as names, and the layer gets the material's thickness.

@@ -45,18 +45,9 @@ pub fn Field.is_meant_by(self, word: Str) -> Bool {
 
 // Whether the name has this field's key with a number next, as in "mu 5" or "μ:5".
 pub fn Field.has_value_in(self, name: Str) -> Bool {
-  has_neighbors(name, (first, second) => @is_called(first) and names.is_number(second))
-}
-
-// Whether the name has a number with this field's unit next, as in "5m".
-pub fn Field.has_unit_in(self, name: Str) -> Bool {
-  has_neighbors(name, (first, second) => names.is_number(first) and second == @unit)
-}
-
-fn has_neighbors(name: Str, fit: fn(Str, Str) -> Bool) -> Bool {
   words = names.words(name)
   for i in 1..words.size {
-    if fit(words[i - 1], words[i]) { return true }
+    if @is_called(words[i - 1]) and names.is_number(words[i]) { return true }
   }
 
   false

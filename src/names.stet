@@ -23,4 +23,25 @@ pub fn has_phrase(name: Str, phrase: Str) -> Bool {
 
 pub fn is_number(word: Str) -> Bool { word.chars.all(c => unicode.is_digit(c)) }
 
+// Whether the name has a number and then this unit, as in "15mm", "15 MM" or "15-mm". This can't go
+// by `words`, which drops the marks that tell "4 m" from "4/m" and "4 m²".
+pub fn has_length(name: Str, unit: Str) -> Bool {
+  chars = unicode.fold_simple(name).char_list()
+  wanted = unit.char_list()
+  for i in 1..chars.size {
+    if not unicode.is_digit(chars[i - 1]) { continue }
+
+    rest = if is_space_or_hyphen(chars[i]) { chars[i + 1..] } else { chars[i..] }
+    runs_on = rest.get(wanted.size) is some(next) and continues_unit(next)
+    if rest.first_items(wanted.size) == wanted and not runs_on { return true }
+  }
+
+  false
+}
+
+// Data sheets often keep a number with its unit by a no-break space or hyphen.
+fn is_space_or_hyphen(c: Char) -> Bool { c.is_space() or c is '-' | '\u{2010}' | '\u{2011}' }
+
+fn continues_unit(c: Char) -> Bool { kind_of(c) != :other or c is '²' | '/' | '&' }
+
 expect words("Air–gap\u{a0}(12.5mm)") == ["air", "gap", "12", "5", "mm"]

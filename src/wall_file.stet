@@ -237,7 +237,7 @@ fn given_vapor_resistance(given: Fields) -> VaporResistance? {
 
 fn default_vapor_resistance(kind: Kind, name: Str) -> VaporResistance {
   match kind {
-    :gap if Field.sd.has_unit_in(name) => fail mistake(
+    :gap if names.has_length(name, Field.sd.unit) => fail mistake(
       "the length in this gap's name could be meant as its sd; give sd as in sd=2m, or mu=1 for air"
     )
     :gap => :factor(1)  // Mu is measured against air.
