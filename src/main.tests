@@ -717,3 +717,16 @@ test "names may have numbers and units that make no length, or one that's given"
     "DRIES OUT",
   ])
 }
+
+test "a length in a layer's name doesn't give way to its material's value" with scenarios {
+  (name, key) = each(("Sheathing 15mm", "thickness"), ("Sheathing sd-value 10m", "sd"))
+  wall = wall_of("""
+    material gypsum thickness=12.5mm conductivity=0.25 mu=8
+    material wool conductivity=0.04 mu=1
+    solid Painted lining material=gypsum sd=5m
+    solid Over studs material=wool thickness=50mm conductivity=0.035
+    solid Between studs material=wool thickness=140mm
+    solid {name} material=gypsum
+    """)
+  expect_rejected(wall, key)
+}
