@@ -673,3 +673,45 @@ test "a gap with no mu or sd is rejected exactly when its name has a length in m
     }
   }
 }
+
+fn length_complaint(key: Str) -> Text {
+  "15: this layer's name has a length in {if key == "sd" { "m" } else { "mm" }}, but its "
+}
+
+test "a layer that takes its values from a material has no length in its name" (c: Char) {
+  (unit, key) = each(("mm", "thickness"), ("m", "sd"))
+  for (name, is_length) in names_with(unit, c) {
+    message = layer_complaint(
+      "material board thickness=15mm conductivity=1 sd=15m\nsolid {name} material=board"
+    )
+    expected = if is_length { length_complaint(key) } else { "nothing" }
+    expect (name, message.starts_with(expected)) == (name, true)
+  }
+}
+
+// The name's length is the material's, since it makes no difference if the two agree.
+test "a length in a name is rejected exactly when the material gives that value, with two cures" {
+  kind = each(Kind.solid, :gap)
+  (length, key, bits, cure) =
+    each(("11mm", "thickness", 0b00001, "thickness=3mm"), ("15m", "sd", 0b11000, "sd=3m"))
+  for material_bits in 1..0b11000 {
+    definition = "material board {some_values(material_bits, 1).join(" ")}"
+    for own_bits in 0..0b11000 {
+      values = "material=board {some_values(own_bits, 2).join(" ")}"
+      if layer_complaint("{definition}\n{kind.name} Panel {values}") != "nothing" { continue }
+
+      lines = "{definition}\n{kind.name} Panel {length} {values}"
+      message = layer_complaint(lines)
+      if own_bits & bits != 0 {
+        expect (lines, message) == (lines, "nothing")
+      } else if material_bits & bits != 0 {
+        expect message.starts_with(length_complaint(key))
+        expect message.contains("give {key} on this line")
+        expect message.ends_with("or take the length out of the name")
+        expect layer_complaint("{lines} {cure}") == "nothing"
+      } else {
+        expect message.starts_with("15: the length in this gap's name")
+      }
+    }
+  }
+}
