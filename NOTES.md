@@ -1,13 +1,7 @@
 # Notes
 
 ## Open questions about the spec
-- **Should a length in a layer's name be rejected, if the layer takes that value from a material?**
-  "solid Sheathing 15mm material=gypsum" gets the material's thickness, whatever its name says. So
-  does "Sheathing thikness 15mm", where the key is misspelled and also lacks its `=`. Rule 6 would
-  reject the second, but neither can be told from a name such as "Over 50mm battens", so for now both
-  pass. The same goes for any other key with both slips.
-
-The owner settled the earlier ones, and README.md gives the limit that each leaves.
+There are none. README.md gives the limit that each of the settled ones leaves.
 
 ## Rules that must always hold
 1. Wherever vapor pressure reaches saturation I'm told, even inside a layer whose faces are dry, and
@@ -50,7 +44,8 @@ The owner settled the earlier ones, and README.md gives the limit that each leav
   on its own line. So a gap can't use a material that has a conductivity, even if it states its own
   resistance, and a solid can't use one that has a resistance. A material may have both, but then no
   layer can use it.
-- Only the first mistake in a file is reported.
+- Only the first mistake in a file is reported. A length in a layer's name that its material would
+  override is reported after any other mistake on that line.
 - A number may have at most 9 decimal places and be up to about 9 billion. One that doesn't fit is
   rejected and not rounded.
 - Humidity is shown rounded down, so that a dry place never shows 100.0. Other numbers are rounded to

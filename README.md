@@ -87,6 +87,10 @@ material has, for that layer alone. An `sd` is taken as it stands, whatever the 
 The layer then has to meet the usual rules, so a gap can't use a material that has a conductivity.
 Nor can a solid use one that's named like an air gap, whatever its own name is.
 
+A layer is rejected if its own name has a length in mm and it takes its thickness from its material,
+or a length in m and it takes its `mu` or `sd`, even if the two agree. Give `thickness` or `sd` on its
+line, or take the length out of its name.
+
 ## A year
 
 `--year` prints a year report instead. It needs seasons, in order, and one limit. examples/year.wall
@@ -179,9 +183,13 @@ its outflow, and the line is redrawn the moment a depth dries.
 - **A gap needn't state `mu` or `sd`.** So a `mu` that's misspelled and also lacks its `=`, as in
   "gap Cavity my 5", passes as part of the name, and the gap gets air's. So does such an `sd` if it
   isn't written as a length, as in "ds 5 meters" or "ds 5m/side".
-- **A material fills in whatever a layer's line doesn't give.** "solid Sheathing thickness 15mm
-  material=gypsum" is rejected for its missing `=`. But "Sheathing 15mm" and "Sheathing thikness 15mm"
-  pass as names, and the layer gets the material's thickness.
+- **A material fills in whatever a layer's line doesn't give.** A name is only checked for a key that's
+  followed by a number, as in "solid Sheathing thickness 15 material=gypsum", and for a length. So
+  "Sheathing 1.5cm", "Sheathing 15mm/sheet" and "Sheathing mu-value 50" pass, and the layer gets the
+  material's values. A length isn't compared with a value that the line does give, and one in a
+  material's name isn't checked against the material's values.
+- **Whatever reads as a length counts as one.** With `material=gypsum`, "Over 50mm battens" needs a
+  `thickness`, and "3M board" and "Board 5 m³" need an `sd` or a `mu`.
 
 ## What's proved and what's tested
 

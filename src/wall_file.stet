@@ -182,6 +182,9 @@ fn parse_layer(kind: Kind, words: [Str], materials: Materials) -> Layer {
 
   if air_gaps.clue_to_gap(layer, material_name) is some(clue) { fail mistake(explain_clue(clue)) }
 
+  // This comes last, so that "solid Air gap 50mm" is told about gaps and not about its thickness.
+  check_name_for_lengths(own_name, own, supplied)
+
   layer
 }
 
@@ -208,9 +211,25 @@ fn check_gap(name: Str, values: [Str], supplied: Fields) {
 // A value that lacks its = would pass as part of the name, and the material's would take its place.
 fn check_name_for_replacements(name: Str, own: Fields, supplied: Fields) {
   for field in layer_fields {
-    is_taken = supplied.gives(field) and not own.gives(field)
-    if is_taken and field.has_value_in(name) { fail missing_equals(field) }
+    if is_taken(field, own, supplied) and field.has_value_in(name) { fail missing_equals(field) }
   }
+}
+
+// A length could be meant as the value that has its unit, even with no key before it.
+fn check_name_for_lengths(name: Str, own: Fields, supplied: Fields) {
+  for (field, meaning) in [(Field.thickness, "thickness"), (:sd, "vapor resistance")] {
+    if is_taken(field, own, supplied) and names.has_length(name, field.unit) {
+      fail mistake(
+        "this layer's name has a length in {field.unit}, but its {meaning} comes from its material; "
+          + "give {field.key} on this line, as in {field.sample()}, or take the length out of the name"
+      )
+    }
+  }
+}
+
+// Whether a layer takes this value from its material.
+fn is_taken(field: Field, own: Fields, supplied: Fields) -> Bool {
+  supplied.gives(field) and not own.gives(field)
 }
 
 // A gap whose material lacks its = would get air's vapor resistance in place of the material's.

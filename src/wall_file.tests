@@ -437,7 +437,7 @@ test "a name may have a key and a number if the material doesn't supply that val
     "solid Membrane SD 5 material=foil sd=5m",
     "solid Membrane SD 5 material=foil mu=9000",
     "solid Fire resistance 60 material=gypsum",
-    "solid Over 50mm battens material=gypsum",
+    "solid Over 50mm battens material=gypsum thickness=12.5mm",
     "material sd2 thickness=1mm conductivity=1 sd=2m\nsolid material=sd2",
   )
   expect layer_complaint(line) == "nothing"
@@ -714,4 +714,8 @@ test "a length in a name is rejected exactly when the material gives that value,
       }
     }
   }
+}
+
+test "a solid that's named as a gap is told so, and not about the length in its name" {
+  expect is_told_about_gaps("solid Air gap {each("50mm", "0.05m")} material=gypsum")
 }
