@@ -14,7 +14,7 @@ There are none. README.md gives the limit that each of the settled ones leaves.
    wall is rejected and I'm told why.
 6. I never get a verdict that rests on a guess. A value that's missing, misspelled or impossible, or
    a temperature that my table doesn't cover, rejects the wall. The exceptions are the guesses about
-   gaps that README.md lists.
+   gaps, names, units and surface resistances that README.md lists under Limits.
 7. Water is never made or lost. The wall's total changes by exactly what flows in less what flows
    out, and no depth has less than none.
 8. The year's vapor line is never above saturation, and is at saturation wherever there's water.
@@ -44,8 +44,8 @@ There are none. README.md gives the limit that each of the settled ones leaves.
   on its own line. So a gap can't use a material that has a conductivity, even if it states its own
   resistance, and a solid can't use one that has a resistance. A material may have both, but then no
   layer can use it.
-- Only the first mistake in a file is reported. A length in a layer's name that its material would
-  override is reported after any other mistake on that line.
+- Only the first mistake in a file is reported. A length in a layer's name, where its material gives
+  that value, is reported after any other mistake on that line.
 - A number may have at most 9 decimal places and be up to about 9 billion. One that doesn't fit is
   rejected and not rounded.
 - Humidity is shown rounded down, so that a dry place never shows 100.0. Other numbers are rounded to

@@ -161,11 +161,15 @@ its outflow, and the line is redrawn the moment a depth dries.
 - **Saturation is straight between two rows.** That's above water's real curve, so it errs toward dry.
   At 61% indoors, the wall in examples/block.wall is wet with a row every 1 °C, but dry with no
   caution with one every 5 °C. With only its first and last rows it's dry even at 70%, and exits with
-  0 after a caution.
+  0 after a caution. Rows 5 °C apart can also err toward wet, since air whose temperature is between
+  two rows gets too much vapor. So a wall at 23 °C indoors can be wet with them, and dry with a row
+  every 1 °C.
 - **A table in the wrong unit can be missed.** It's only caught by a row at 0 °C or warmer that's
   below 100. So one in hPa is believed if it has no row from 0 °C to about 45 °C, and so is any whose
   numbers are too large, or only somewhat too small.
 - **Surfaces resist heat, but not vapor,** as in ISO 13788.
+- **Any surface resistance from 0 up is believed.** The wall in examples/block.wall comes out dry if
+  its outdoor 0.04 is typed as 0.4, or as 25.
 - **A gap that's entered as a solid can be missed.** It's rejected if its name, or its material's,
   has the words "air gap" in a row, in any capitals and whatever marks part them. That includes "Wool
   in the air gap". It's rejected if either name is made only of the few words for a gap, its sort and
@@ -183,6 +187,9 @@ its outflow, and the line is redrawn the moment a depth dries.
 - **A gap needn't state `mu` or `sd`.** So a `mu` that's misspelled and also lacks its `=`, as in
   "gap Cavity my 5", passes as part of the name, and the gap gets air's. So does such an `sd` if it
   isn't written as a length, as in "ds 5 meters" or "ds 5m/side".
+- **A gap whose `material=` is mistyped can get air's vapor resistance.** With no `=`, "gap foil",
+  "gap Cavity materal foil" and "gap Cavity material fiol" all pass as names. So does "gap Cavity
+  material foil", unless foil is defined above it.
 - **A material fills in whatever a layer's line doesn't give.** A name is only checked for a key that's
   followed by a number, as in "solid Sheathing thickness 15 material=gypsum", and for a length. So
   "Sheathing 1.5cm", "Sheathing 15mm/sheet" and "Sheathing mu-value 50" pass, and the layer gets the
@@ -206,8 +213,9 @@ Proved of materials:
 - Reading a line never changes a material or a layer that's above it.
 
 Proved of the saturation table:
-- It's accepted exactly when it has at least two rows, no temperature comes twice, and pressure never
-  falls as temperature rises. The rows may be in any order.
+- Once each row has passed its own checks, such as the one for 100 Pa, it's accepted exactly when it
+  has at least two rows, no temperature comes twice, and pressure never falls as temperature rises.
+  The rows may be in any order.
 - It's made of your rows, all of them and no others, with a straight line from each to the next.
 - It gives one pressure for each temperature from its coldest row to its warmest, and none beyond.
 - A wall gets its profiles exactly when the table covers both airs' temperatures. The table then
@@ -256,7 +264,8 @@ Only tested:
 - That a wall with materials is the same as with their values written out. It's compared for every
   mix of values on a material and a layer, and on generated walls whose layers share materials.
 - Reading the file into values and rows, and the wording of each rejection.
-- Recognizing a gap that's entered as a solid, or a value that's hidden in a layer's name, and the
+- Recognizing a gap that's entered as a solid, by its name, its material's name or its values.
+- Recognizing a value or a length in a layer's name, or a row that's in the wrong unit, and the
   cautions.
 - Rounding and printing the numbers, the totals of the resistances, and the rest of the report.
   That includes listing each zone, in order, with the faces that it reaches. Both tables and the zones
