@@ -7,6 +7,8 @@ const block_report: [u8] = embed "../examples/block.report"
 const cavity: [u8] = embed "../examples/cavity.wall"
 const studs: [u8] = embed "../examples/materials.wall"
 const twelve_months: [u8] = embed "../examples/year.wall"
+const cautions_report: [u8] = embed "golden/cautions.report"
+const cold_store_report: [u8] = embed "golden/cold_store.report"
 
 fn with_tool(scene: fn()) {
   scenarios.run(
@@ -80,6 +82,37 @@ test "doubtful values get a caution, and still a verdict" with scenarios {
   })
 }
 
+test "a dry wall gets both kinds of caution, just above its verdict" with scenarios {
+  layers = """
+    solid Gypsum thickness=12.5mm conductivity=0.25 mu=8
+    solid Barrier thickness=0.2mm conductivity=0.33 sd=50m
+    solid Wool thickness=140mm conductivity=0.04 mu=1
+    gap Cavity thickness=56mm resistance=2
+    solid Brick thickness=102.5mm conductivity=0.77 mu=10
+    """
+  wall = wall_of(layers, rows.replace("saturation 10 1227\n", ""))
+  with_tool(() => {
+    expect run_command("-", input: wall.bytes)
+      == CommandResult { exit_code: 0, stdout: cautions_report.utf8_lossy() }
+  })
+}
+
+test "it may be warmer outdoors, with the table's warmest row first" with scenarios {
+  wall = """
+    # A cold store
+    indoor temperature=-10 humidity=85% surface-resistance=0.13
+    outdoor temperature=20 humidity=75% surface-resistance=0.04
+    solid Aerated concrete thickness=250mm conductivity=0.12 mu=8
+    solid Render thickness=15mm conductivity=0.8 mu=10
+    {rows.lines().reversed().join("\n")}
+
+    """
+  with_tool(() => {
+    expect run_command("-", input: wall.replace("\n", "\r\n").bytes)
+      == CommandResult { exit_code: 1, stdout: cold_store_report.utf8_lossy() }
+  })
+}
+
 test "the most extreme numbers give a report" with scenarios {
   (least, most) = ("0.000000001", "9223372036.854775807")
   (thickness, conductivity) = (each(least, most), each(least, most))
@@ -104,6 +137,15 @@ test "air that's beyond the saturation table is rejected" with scenarios {
     expect run_command("-", input: cavity.replace("=-5 ", "=-10.5 "))
       == rejection("{table_range} outdoor air at -10.5 °C")
   })
+}
+
+test "a season that's beyond the table is reported before the outdoor line" with scenarios {
+  wall = wall_of(brick).replace("temperature=-5", "temperature=-12")
+  seasons = """
+    season Winter days=355 indoor=20 indoor-humidity=50% outdoor=0 outdoor-humidity=80%
+    season Heatwave days=10 indoor=20 indoor-humidity=50% outdoor=30 outdoor-humidity=50%
+    """
+  expect_rejected("{wall}\n{seasons}", "outdoor air at 30 °C in Heatwave", year: "")
 }
 
 test "a file that can't be read is rejected" with scenarios {
@@ -374,6 +416,31 @@ test "a wall that never dries gets its cautions before the verdict" with scenari
     "CAUTION: 3. Void: its resistance is as high as still air's conductivity would give. "
       + "Check that it allows for radiation and moving air.",
     "NEVER DRIES",
+  ])
+}
+
+test "a year with no condensation gets no caution for rows that no season reaches" with scenarios {
+  layers = """
+    solid Plaster thickness=15mm conductivity=0.5 mu=10
+    solid Concrete thickness=200mm conductivity=2.3 mu=100
+    solid EPS thickness=160mm conductivity=0.035 mu=30
+    solid Render thickness=20mm conductivity=0.8 mu=20
+    """
+  table = rows.replace("saturation -5 401\n", "")
+  wall = """
+    {wall_of(layers, table).replace("temperature=-5", "temperature=-10")}
+    season Winter days=121 indoor=20 indoor-humidity=50% outdoor=0 outdoor-humidity=85%
+    season Mild days=92 indoor=20 indoor-humidity=55% outdoor=10 outdoor-humidity=75%
+    season Summer days=61 indoor=20 indoor-humidity=60% outdoor=18 outdoor-humidity=70%
+    season Mild days=92 indoor=20 indoor-humidity=55% outdoor=10 outdoor-humidity=75%
+    limit water=0g
+    """
+  expect_year(wall, 0, [
+    "Winter: 0.0 g/m²",
+    "Mild: 0.0 g/m²",
+    "Summer: 0.0 g/m²",
+    "Mild: 0.0 g/m²",
+    "NO CONDENSATION",
   ])
 }
 
@@ -729,4 +796,36 @@ test "a length in a layer's name doesn't give way to its material's value" with 
     solid {name} material=gypsum
     """)
   expect_rejected(wall, key)
+}
+
+const brick = "solid Brick thickness=102.5mm conductivity=0.77 mu=10"
+
+test "a gap's material isn't lost for want of its =" with scenarios {
+  wall = wall_of("""
+    material foil-faced resistance=0.44 sd=50m
+    gap Cavity material foil-faced thickness=25mm resistance=0.44
+    {brick}
+    """)
+  expect_rejected(wall, "material=")
+}
+
+test "of two mistakes in a layer, the one about a gap or a key is reported" with scenarios {
+  (material, layer, words) = each(
+    (
+      "material still conductivity=0.025",
+      "gap Cavity thickness=50 resistance=0.18 material=still",
+      "radiation",
+    ),
+    (
+      "material luft thickness=40mm conductivity=0.025 mu=1",
+      "solid Luftschicht 40mm material=luft",
+      "radiation",
+    ),
+    (
+      "material gypsum thickness=12.5mm conductivity=0.25 mu=8",
+      "solid Sheathing 15mm conductivity 0.3 material=gypsum",
+      "conductivity",
+    ),
+  )
+  expect_rejected(wall_of("{material}\n{layer}\n{brick}"), words)
 }

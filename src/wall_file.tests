@@ -719,3 +719,32 @@ test "a length in a name is rejected exactly when the material gives that value,
 test "a solid that's named as a gap is told so, and not about the length in its name" {
   expect is_told_about_gaps("solid Air gap {each("50mm", "0.05m")} material=gypsum")
 }
+
+// Each line mends the mistake that the one before it was told about.
+test "a gap's mistakes are reported in order" {
+  for (line, message) in [
+    ("gap λ 1 sd 2m material foil material=fiol x=1", "there's no material named"),
+    ("gap λ 1 sd 2m material foil x=1", "an air gap can't have a conductivity"),
+    ("gap sd 2m material foil x=1", "sd needs an ="),
+    ("gap 2m material foil x=1", "material needs an ="),
+    ("gap 2m x=1", `"x" isn't known here`),
+    ("gap 2m resistance=1", "thickness is missing"),
+    ("gap 2m resistance=1 thickness=1mm", "the length in this gap's name"),
+  ] {
+    expect (line, layer_complaint(line).starts_with("14: {message}")) == (line, true)
+  }
+}
+
+test "a solid's mistakes are reported in order" {
+  for (line, message) in [
+    ("solid Air gap 5mm λ 1 mu=0 x=1 material=", "expected NAME=VALUE"),
+    ("solid Air gap 5mm λ 1 mu=0 x=1 material=gypsum material=wool", `"x" isn't known here`),
+    ("solid Air gap 5mm λ 1 mu=0 material=gypsum material=wool x=1", "material is given twice"),
+    ("solid Air gap 5mm λ 1 mu=0 material=gypsum", "conductivity needs an ="),
+    ("solid Air gap 5mm mu=0 material=gypsum", "mu must be above 0"),
+    ("solid Air gap 5mm material=gypsum", "this solid is named like an air gap"),
+    ("solid Board 5mm material=gypsum", "this layer's name has a length in mm"),
+  ] {
+    expect (line, layer_complaint(line).starts_with("14: {message}")) == (line, true)
+  }
+}
