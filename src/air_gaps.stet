@@ -33,7 +33,7 @@ pub table Clue | description: Str {
 
 // Returns why this solid must really be a gap, or none if it needn't be.
 pub fn clue_to_gap(layer: Layer, material_name: Str? = none) -> Clue? {
-  :solid(conductivity) = layer.material else return none
+  :solid(conductivity) = layer.thermal else return none
   if is_gap_name(layer.name) { return :by_name }
   if material_name is some(name) and is_gap_name(name) { return :by_material }
 
@@ -74,5 +74,5 @@ fn are_gap_words(words: [Text]) -> Bool {
 // suspicion, since a thin gap between foils comes close to it.
 pub fn insulates_like_still_air(layer: Layer) -> Bool {
   by_conduction = layer.meters().over(Fraction.from_figure(highest_air_conductivity))
-  layer.material is :gap(_) and by_conduction.is_at_most(layer.thermal_resistance())
+  layer.thermal is :gap(_) and by_conduction.is_at_most(layer.thermal_resistance())
 }

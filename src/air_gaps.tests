@@ -117,7 +117,7 @@ test "a solid with still air's values is a gap, whatever its name" {
 test "foam, wool and a real gap are left alone" {
   expect clue_to_gap(solid(50, 0.025, 60)) is none
   expect clue_to_gap(solid(50, 0.03, 1)) is none
-  expect clue_to_gap(Layer { ..named("Air gap"), material: :gap(0.18) }) is none
+  expect clue_to_gap(Layer { ..named("Air gap"), thermal: :gap(0.18) }) is none
 }
 
 test "values that are just beyond still air's pass as a solid's" {

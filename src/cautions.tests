@@ -18,7 +18,7 @@ test "rows that are far apart matter only at the wall's own temperatures" {
     == true
 }
 
-fn gap(resistance: Positive) -> Layer { Layer { ..solid(50, 1, 1), material: :gap(resistance) } }
+fn gap(resistance: Positive) -> Layer { Layer { ..solid(50, 1, 1), thermal: :gap(resistance) } }
 
 test "a gap's resistance is doubted only if it's as high as still air's" {
   expect about_layer(gap(2)) is not none

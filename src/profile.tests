@@ -8,7 +8,7 @@ fn faces(ramp: Ramp) -> Text {
 // The thermal resistances are 0.1 + 2.5 + 0.2 + 0.125 + 0.075 = 3, so each 0.1 takes a degree. The
 // vapor resistances are 0.15 + 0.05 + 1 = 1.2, across 1200 - 240 = 960 Pa.
 test "a wall that was worked out by hand" {
-  gap = Layer { name: "Cavity", thickness: 50, material: :gap(0.2), vapor: :factor(1) }
+  gap = Layer { name: "Cavity", thickness: 50, thermal: :gap(0.2), vapor: :factor(1) }
   profile = Profile(
     wall_of(
       Air { temperature: 20, humidity: 50, surface_resistance: 0.1 },

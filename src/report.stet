@@ -32,7 +32,7 @@ fn layer_table(survey: Survey) -> Text {
     ["Inner surface", "", "", thermal[0].to_fixed(3)],
   ]
   for index, layer in wall.layers {
-    kind = match layer.material {
+    kind = match layer.thermal {
       :solid(_) => "solid"
       :gap(_) => "gap"
     }

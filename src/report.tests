@@ -29,7 +29,7 @@ test "a layer's name can't control the terminal" {
 fn squeezed(text: Str) -> List<Text> { text.lines().map(line => line.words().list().join(" ")) }
 
 test "the layer table gives each resistance and the totals" {
-  gap = Layer { name: "Cavity", thickness: 50, material: :gap(0.18), vapor: :factor(1) }
+  gap = Layer { name: "Cavity", thickness: 50, thermal: :gap(0.18), vapor: :factor(1) }
   indoor = Air { temperature: 20, humidity: 50, surface_resistance: 0.13 }
   outdoor = Air { temperature: 0, humidity: 80, surface_resistance: 0.04 }
   expect squeezed(layer_table(Survey(wall_of(indoor, outdoor, [solid(100, 0.04, 2), gap]))))[2..]

@@ -12,7 +12,7 @@ pub fn bare_air(temperature: Figure, humidity: Percent) -> Air {
 }
 
 pub fn solid(thickness: Positive, conductivity: Positive, mu: Positive) -> Layer {
-  Layer { name: "Solid", thickness, material: :solid(conductivity), vapor: :factor(mu) }
+  Layer { name: "Solid", thickness, thermal: :solid(conductivity), vapor: :factor(mu) }
 }
 
 // Its table has round numbers, so that answers can be worked out by hand.

@@ -14,8 +14,8 @@ pub data Air {
 
 pub type Kind = solid | gap
 
-// A gap has nowhere to keep a conductivity, so no later code can use one.
-pub type Material =
+// How a layer resists heat. A gap has nowhere to keep a conductivity, so no later code can use one.
+pub type ThermalResistance =
   | solid(conductivity: Positive)  // W/(m·K)
   | gap(resistance: Positive)      // m²K/W
 
@@ -26,7 +26,7 @@ pub type VaporResistance =
 pub data Layer {
   name: Text,
   thickness: Positive,  // mm
-  material: Material,
+  thermal: ThermalResistance,
   vapor: VaporResistance,
 }
 
@@ -60,15 +60,19 @@ fn Air.in_weather(self, weather: Weather) -> Air {
   Air { ..self, temperature: weather.temperature, humidity: weather.humidity }
 }
 
-pub type MaterialError =
+pub type ThermalError =
   | gap_with_conductivity
   | gap_without_resistance
   | solid_with_resistance
   | solid_without_conductivity
 
 // Decides what a layer is, from the thermal values that the designer gave it.
-pub fn Material.new(kind: Kind, conductivity: Positive?, resistance: Positive?) -> Material {
-  claim if kind is :gap and conductivity is not none { fails MaterialError.gap_with_conductivity }
+pub fn ThermalResistance.new(
+  kind: Kind,
+  conductivity: Positive?,
+  resistance: Positive?,
+) -> ThermalResistance {
+  claim if kind is :gap and conductivity is not none { fails ThermalError.gap_with_conductivity }
   claim succeeds == match kind {
     :solid => conductivity is not none and resistance is none
     :gap => resistance is not none and conductivity is none
@@ -83,12 +87,12 @@ pub fn Material.new(kind: Kind, conductivity: Positive?, resistance: Positive?) 
 
   match kind {
     :solid => {
-      if resistance is not none { fail MaterialError.solid_with_resistance }
-      :solid(conductivity else fail MaterialError.solid_without_conductivity)
+      if resistance is not none { fail ThermalError.solid_with_resistance }
+      :solid(conductivity else fail ThermalError.solid_without_conductivity)
     }
     :gap => {
-      if conductivity is not none { fail MaterialError.gap_with_conductivity }
-      :gap(resistance else fail MaterialError.gap_without_resistance)
+      if conductivity is not none { fail ThermalError.gap_with_conductivity }
+      :gap(resistance else fail ThermalError.gap_without_resistance)
     }
   }
 }
@@ -98,12 +102,12 @@ pub fn Layer.meters(self) -> Fraction { Fraction.from_figure(@thickness).over(Fr
 // In m²K/W.
 pub fn Layer.thermal_resistance(self) -> Fraction {
   claim result.numerator.value() > 0
-  claim result.exact() == match @material {
+  claim result.exact() == match @thermal {
     :solid(conductivity) => exactly(@thickness).over(whole(1000)).over(exactly(conductivity))
     :gap(resistance) => exactly(resistance)
   }
 
-  match @material {
+  match @thermal {
     :solid(conductivity) => @meters().over(Fraction.from_figure(conductivity))
     :gap(resistance) => Fraction.from_figure(resistance)
   }

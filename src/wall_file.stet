@@ -5,8 +5,8 @@ import ./fraction { Figure, Positive, figure_scale, plain }
 import ./names
 import ./saturation { Row, Table, TableError, least_pressure_from_freezing }
 import ./wall {
-  Air, Days, Kind, Layer, Material, MaterialError, NonNegative, Percent, Season, VaporResistance,
-  Wall, Weather,
+  Air, Days, Kind, Layer, ThermalResistance, ThermalError, NonNegative, Percent, Season,
+  VaporResistance, Wall, Weather,
 }
 
 // There's no line for a mistake in the file as a whole.
@@ -172,11 +172,14 @@ fn parse_layer(kind: Kind, words: [Str], materials: Materials) -> Layer {
   check_name_for_replacements(own_name, own, supplied)
   given = own.filled_from(supplied)
   (conductivity, resistance) = (given.positive(:conductivity), given.positive(:resistance))
-  material = Material(kind, conductivity, resistance) catch e { fail mistake(explain_material(e)) }
+  thermal = ThermalResistance(kind, conductivity, resistance) catch e {
+    fail mistake(explain_thermal(e))
+  }
+
   layer = Layer {
     name,
     thickness: given.required_positive(:thickness),
-    material,
+    thermal,
     vapor: given_vapor_resistance(given) else default_vapor_resistance(kind, name),
   }
 
@@ -199,7 +202,7 @@ fn check_gap(name: Str, values: [Str], supplied: Fields) {
   conductivity = Field.conductivity
   is_own = conductivity.has_value_in(name) or values.any(word => conductivity.is_meant_by(word))
   if is_own or supplied.gives(conductivity) {
-    fail mistake(explain_material(:gap_with_conductivity))
+    fail mistake(explain_thermal(:gap_with_conductivity))
   }
 
   // A gap can do without these values, so one that lacks its = would pass as part of the name.
@@ -315,7 +318,7 @@ const why_gaps_differ =
   "Heat also crosses a gap by radiation and moving air, so thickness divided by "
     + "conductivity would overstate its insulation."
 
-fn explain_material(error: MaterialError) -> Text {
+fn explain_thermal(error: ThermalError) -> Text {
   match error {
     :gap_with_conductivity => "an air gap can't have a conductivity. {why_gaps_differ} "
       + "Remove the conductivity and state the gap's own thermal resistance, as in resistance=0.18"

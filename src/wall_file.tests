@@ -29,9 +29,9 @@ test "a wall file is read, whatever its line endings" {
     indoor: Air { temperature: 20, humidity: 50, surface_resistance: 0.13 },
     outdoor: Air { temperature: -5, humidity: 80.5, surface_resistance: 0 },
     layers: [
-      Layer { name: "Mineral wool", thickness: 100, material: :solid(0.04), vapor: :factor(1.5) },
-      Layer { name: "Cavity", thickness: 50, material: :gap(0.18), vapor: :factor(1) },
-      Layer { name: "Brick", thickness: 102.5, material: :solid(0.77), vapor: :stated(1) },
+      Layer { name: "Mineral wool", thickness: 100, thermal: :solid(0.04), vapor: :factor(1.5) },
+      Layer { name: "Cavity", thickness: 50, thermal: :gap(0.18), vapor: :factor(1) },
+      Layer { name: "Brick", thickness: 102.5, thermal: :solid(0.77), vapor: :stated(1) },
     ],
     saturation: Table([
       Row { temperature: -5, pressure: 401 },
@@ -357,9 +357,9 @@ test "a layer takes the values that it doesn't give, and the name if it has none
     gap thickness=25mm material=foil-faced
     """)
     == [
-      Layer { name: "gypsum", thickness: 12.5, material: :solid(0.25), vapor: :factor(8) },
-      Layer { name: "Over studs", thickness: 50, material: :solid(0.035), vapor: :factor(1) },
-      Layer { name: "foil-faced", thickness: 25, material: :gap(0.44), vapor: :factor(1) },
+      Layer { name: "gypsum", thickness: 12.5, thermal: :solid(0.25), vapor: :factor(8) },
+      Layer { name: "Over studs", thickness: 50, thermal: :solid(0.035), vapor: :factor(1) },
+      Layer { name: "foil-faced", thickness: 25, thermal: :gap(0.44), vapor: :factor(1) },
     ]
 }
 
@@ -611,7 +611,7 @@ test "a solid that's rejected for a name is told how to stay a solid, and that w
   expect message.contains("Enter it as a gap with its own thermal resistance")
   expect message.contains("if the space is filled, or the layer is really solid, keep it a solid")
   expect message.contains("name it, or its material, for what it's made of")
-  expect added_layers(lines.replace(word, "Fleece"))[0].material == :solid(0.03)
+  expect added_layers(lines.replace(word, "Fleece"))[0].thermal == :solid(0.03)
 }
 
 test "a row is read exactly when it's below freezing or has at least 100 Pa" (

@@ -205,7 +205,7 @@ fn draw_wall(seed: u64) -> Wall {
     layers.push(Layer {
       name: "Layer",
       thickness: 100,
-      material: :gap(pick(edit rng, sizes)),
+      thermal: :gap(pick(edit rng, sizes)),
       vapor: :stated(pick(edit rng, sizes)),
     })
   }
