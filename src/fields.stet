@@ -144,3 +144,12 @@ pub fn Fields.positive(self, field: Field) -> Positive? {
 pub fn Fields.required_positive(self, field: Field) -> Positive {
   @positive(field) else fail missing(field)
 }
+
+// A name is all the words before the line's first field.
+pub fn find_name_end(words: [Str]) -> Size {
+  words.find_where(word => word.has('=')) else words.size
+}
+
+pub fn missing_name(keyword: Str) -> Mistake {
+  mistake("a {keyword} needs a name before its values")
+}

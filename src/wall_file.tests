@@ -1,5 +1,6 @@
 import random
 import unicode
+import ./wall { Kind }
 
 const sample = """
   # A comment, and then a blank line.
@@ -559,7 +560,12 @@ fn spelled(name: [NameWord], joint: Str) -> Text { name.map(word => word.spellin
 // Its conductivity is one that's often given to air, but isn't enough to give it away.
 const airy_values = "thickness=50mm conductivity=0.03 mu=1"
 
-fn is_told_about_gaps(lines: Str) -> Bool { layer_complaint(lines).contains(why_gaps_differ) }
+fn is_told_about_gaps(lines: Str) -> Bool {
+  layer_complaint(lines).contains(
+    "Heat also crosses a gap by radiation and moving air, so thickness divided by conductivity "
+      + "would overstate its insulation."
+  )
+}
 
 test "no solid is named an air gap, whatever else its name says" (
   before: Name,
