@@ -1,4 +1,4 @@
-// The named numbers on one line of a wall file, such as `thickness=100mm`.
+// The parts of one line of a wall file: a name, and then fields such as `thickness=100mm`.
 import unicode
 import ./fraction { Figure, Positive }
 import ./names
@@ -65,32 +65,34 @@ pub fn parse_figure(text: Str) -> Figure {
   )
 }
 
-// Returns the name after `material=`, if any word has that.
-pub fn material_named_in(words: [Str]) -> Str? {
-  word = try words.first_where(word => word.cut('=').0 == Field.material.key)
-  name = try word.cut('=').1
-  if name.is_empty() { fail malformed(word) }
-  name
+// A name is all the words before the line's first field.
+pub fn find_name_end(words: [Str]) -> Size {
+  words.find_where(word => word.has('=')) else words.size
 }
 
-fn malformed(word: Str) -> Mistake {
+pub fn missing_name(keyword: Str) -> Mistake {
+  mistake("a {keyword} needs a name before its values")
+}
+
+pub fn malformed(word: Str) -> Mistake {
   mistake("expected NAME=VALUE, with no spaces, but found \"{word}\"")
 }
 
-// Each word has to give one of the allowed fields, and no field may come twice.
-pub fn Fields.parse(words: [Str], allowed: [Field]) -> Fields {
-  var values = Map<Field, Figure>(), seen = List<Field>()
+// Each word has to give one of the allowed fields, and no field may come twice. The line may
+// also have the fields in `already_read`, whose words the caller has taken out.
+pub fn Fields.parse(words: [Str], allowed: [Field], already_read: [Field] = []) -> Fields {
+  var values = Map<Field, Figure>()
   for word in words {
     (key, rest) = word.cut('=')
     value = rest else ""
     if key.is_empty() or value.is_empty() { fail malformed(word) }
 
-    field = allowed.first_where(field => field.key == key) else fail mistake(
-      "\"{key}\" isn't known here; use {allowed.map(field => field.key).join(", ")}"
-    )
-    if seen.has(field) { fail mistake("{key} is given twice") }
-    seen.push(field)
-    if field is :material { continue }  // It's a name, which `material_named_in` reads.
+    field = with_key(key, allowed)
+      else with_key(key, already_read)
+      else fail mistake(
+        "\"{key}\" isn't known here; use {(allowed + already_read).map(field => field.key).join(", ")}"
+      )
+    if values.has(field) or already_read.has(field) { fail mistake("{key} is given twice") }
 
     number = value.strip_suffix(field.unit)
       else fail mistake("{key} needs its unit, as in {field.sample()}")
@@ -99,6 +101,8 @@ pub fn Fields.parse(words: [Str], allowed: [Field]) -> Fields {
 
   Fields { values }
 }
+
+fn with_key(key: Str, fields: [Field]) -> Field? { fields.first_where(field => field.key == key) }
 
 // Whether the line gives this field's value, in either of its forms.
 pub fn Fields.gives(self, field: Field) -> Bool {
@@ -143,13 +147,4 @@ pub fn Fields.positive(self, field: Field) -> Positive? {
 
 pub fn Fields.required_positive(self, field: Field) -> Positive {
   @positive(field) else fail missing(field)
-}
-
-// A name is all the words before the line's first field.
-pub fn find_name_end(words: [Str]) -> Size {
-  words.find_where(word => word.has('=')) else words.size
-}
-
-pub fn missing_name(keyword: Str) -> Mistake {
-  mistake("a {keyword} needs a name before its values")
 }

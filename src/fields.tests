@@ -22,6 +22,16 @@ test "a field that's missing, misspelled or repeated is a mistake" {
     == `expected NAME=VALUE, with no spaces, but found "thickness"`
 }
 
+test "a field that the caller has read is known, and can't come again" {
+  expect Fields.parse(["material=wool"], [:mu], already_read: [:material]) fails Mistake {
+    message: "material is given twice",
+  }
+
+  expect Fields.parse(["x=1"], [:mu], already_read: [:material]) fails Mistake {
+    message: `"x" isn't known here; use mu, material`,
+  }
+}
+
 test "a length in another unit, or in none, is a mistake" {
   expect complaint("thickness={each("0.1", "0.1m", "10cm")}")
     == "thickness needs its unit, as in thickness=100mm"
