@@ -90,7 +90,7 @@ test "a dry wall gets both kinds of caution, just above its verdict" with scenar
     gap Cavity thickness=56mm resistance=2
     solid Brick thickness=102.5mm conductivity=0.77 mu=10
     """
-  wall = wall_of(layers, rows.replace("saturation 10 1227\n", ""))
+  wall = file_with(layers, rows.replace("saturation 10 1227\n", ""))
   with_tool(() => {
     expect run_command("-", input: wall.bytes)
       == CommandResult { exit_code: 0, stdout: cautions_report.utf8_lossy() }
@@ -140,12 +140,13 @@ test "air that's beyond the saturation table is rejected" with scenarios {
 }
 
 test "a season that's beyond the table is reported before the outdoor line" with scenarios {
-  wall = wall_of(brick).replace("temperature=-5", "temperature=-12")
+  wall = file_with(brick).replace("temperature=-5", "temperature=-12")
   seasons = """
     season Winter days=355 indoor=20 indoor-humidity=50% outdoor=0 outdoor-humidity=80%
     season Heatwave days=10 indoor=20 indoor-humidity=50% outdoor=30 outdoor-humidity=50%
     """
-  expect_rejected("{wall}\n{seasons}", "outdoor air at 30 °C in Heatwave", year: "")
+  expect rejected_by_both("{wall}\n{seasons}", year: "").stderr
+    .contains("outdoor air at 30 °C in Heatwave")
 }
 
 test "a file that can't be read is rejected" with scenarios {
@@ -166,14 +167,24 @@ test "a report that nobody receives gives no verdict" with scenarios {
 }
 
 // Changes one byte of a valid file, or truncates it there.
-test "a damaged file doesn't crash or hang the program" (position: u16, new_byte: u8?) {
-  var input = copy cavity
+fn damaged(file: [u8], position: u16, new_byte: u8?) -> List<u8> {
+  var input = copy file
   index = Int(position) % input.size
   if new_byte is some(byte) { input[index] = byte } else { input.truncate(index) }
-  _ = tasks.isolated(limits: tasks.Limits { cpu: :total(1s), memory: 1 << 28 }, () => {
-    survey = survey_file(input) catch _ { return 0 }
-    report.write(survey).size
-  })
+  input
+}
+
+test "a damaged file doesn't crash or hang either report" (position: u16, new_byte: u8?) {
+  for (file, is_year) in [(cavity, false), (twelve_months, true)] {
+    input = damaged(file, position, new_byte)
+    _ = tasks.isolated(limits: tasks.Limits { cpu: :total(1s), memory: 1 << 28 }, () => {
+      survey = survey_file(input) catch _ { return 0 }
+      if not is_year { return report.write(survey).size }
+
+      year = follow_year(survey.wall) catch _ { return 0 }
+      year_report.write(survey.wall, year).size
+    })
+  }
 }
 
 test "--year follows the example through its twelve months" with scenarios {
@@ -230,11 +241,7 @@ test "both reports reject the same mistakes" with scenarios {
     ("water=500g", "water=500"),
     ("resistance=0.18", "conductivity=0.025"),
   )
-  with_tool(() => {
-    usual = run_command("-", input: twelve_months.replace(part, mistake))
-    expect usual.exit_code == 2 and usual.stdout == ""
-    expect run_command("--year -", input: twelve_months.replace(part, mistake)) == usual
-  })
+  _ = rejected_by_both(twelve_months.utf8_lossy().replace(part, mistake), year: "")
 }
 
 test "the most extreme numbers give a year report" with scenarios {
@@ -255,19 +262,8 @@ test "the most extreme numbers give a year report" with scenarios {
   })
 }
 
-test "a damaged file doesn't crash or hang --year" (position: u16, new_byte: u8?) {
-  var input = copy twelve_months
-  index = Int(position) % input.size
-  if new_byte is some(byte) { input[index] = byte } else { input.truncate(index) }
-  _ = tasks.isolated(limits: tasks.Limits { cpu: :total(1s), memory: 1 << 28 }, () => {
-    wall = survey_file(input).wall catch _ { return 0 }
-    year = follow_year(wall) catch _ { return 0 }
-    year_report.write(wall, year).size
-  })
-}
-
 test "the README's example of materials gives the report of its values written out" with scenarios {
-  written_out = wall_with("""
+  written_out = file_with("""
     solid  Painted lining  thickness=12.5mm  conductivity=0.25   sd=5m
     solid  Over studs      thickness=50mm    conductivity=0.035  mu=1
     solid  Between studs   thickness=140mm   conductivity=0.04   mu=1
@@ -278,12 +274,6 @@ test "the README's example of materials gives the report of its values written o
     expect result.exit_code == 0 and result == run_command("-", input: written_out.bytes)
   })
 }
-
-// The cases from here on came with the ticket for --year.
-const airs = """
-  indoor temperature=20 humidity=50% surface-resistance=0.13
-  outdoor temperature=0 humidity=80% surface-resistance=0.04
-  """
 
 const rows = """
   saturation -10 259
@@ -307,22 +297,21 @@ const lining_and_board = """
   saturation 20 2000
   """
 
-fn expect_year(wall: Str, exit_code: u8, lines: [Str]) {
+fn expect_year(wall: Str, year: Str, exit_code: u8, lines: [Str]) {
   with_tool(() => {
-    expect run_command("--year -", input: wall.bytes)
+    expect run_command("--year -", input: "{wall}\n{year}".bytes)
       == CommandResult { exit_code, stdout: "{lines.join("\n")}\n" }
   })
 }
 
 test "water lingers after its season, and may just reach the limit" with scenarios {
-  wall = """
-    {lining_and_board}
+  year = """
     season Winter days=100 indoor=20 indoor-humidity=70% outdoor=0 outdoor-humidity=80%
     season Early spring days=20 indoor=20 indoor-humidity=60% outdoor=0 outdoor-humidity=80%
     season Summer days=245 indoor=20 indoor-humidity=50% outdoor=20 outdoor-humidity=50%
     limit water=172.8g
     """
-  expect_year(wall, 0, [
+  expect_year(lining_and_board, year, 0, [
     "Winter: 172.8 g/m², condenses",
     "Early spring: 138.3 g/m²",
     "Summer: 0.0 g/m²",
@@ -332,28 +321,31 @@ test "water lingers after its season, and may just reach the limit" with scenari
 }
 
 test "a season that only touches saturation condenses, and leaves no water" with scenarios {
-  wall = """
-    {lining_and_board}
+  year = """
     season Winter days=100 indoor=20 indoor-humidity=65% outdoor=0 outdoor-humidity=80%
     season Summer days=265 indoor=20 indoor-humidity=50% outdoor=20 outdoor-humidity=50%
     limit water=0g
     """
-  expect_year(wall, 0, ["Winter: 0.0 g/m², condenses", "Summer: 0.0 g/m²", "DRIES OUT"])
+  expect_year(lining_and_board, year, 0, [
+    "Winter: 0.0 g/m², condenses",
+    "Summer: 0.0 g/m²",
+    "DRIES OUT",
+  ])
 }
 
 test "water stays at its depth inside a layer" with scenarios {
-  wall = """
-    {airs}
+  wall = file_with("""
     solid Plaster thickness=15mm conductivity=0.5 mu=10
     solid Aerated concrete thickness=300mm conductivity=0.12 mu=8
-    {rows}
+    """)
+  year = """
     season Frost days=60 indoor=20 indoor-humidity=70% outdoor=-10 outdoor-humidity=80%
     season Thaw days=30 indoor=20 indoor-humidity=65% outdoor=-4 outdoor-humidity=85%
     season Spring days=5 indoor=20 indoor-humidity=60% outdoor=2 outdoor-humidity=80%
     season Summer days=270 indoor=20 indoor-humidity=55% outdoor=15 outdoor-humidity=70%
     limit water=500g
     """
-  expect_year(wall, 0, [
+  expect_year(wall, year, 0, [
     "Frost: 109.2 g/m², condenses",
     "Thaw: 41.1 g/m²",
     "Spring: 3.3 g/m²",
@@ -364,22 +356,22 @@ test "water stays at its depth inside a layer" with scenarios {
 }
 
 test "each joint has its own peak, and the limit is on the total" with scenarios {
-  wall = """
-    {airs}
+  wall = file_with("""
     solid Gypsum thickness=12.5mm conductivity=0.25 mu=8
     solid Retarder thickness=0.2mm conductivity=0.33 sd=5m
     solid Wool thickness=140mm conductivity=0.04 mu=1
     solid OSB thickness=12mm conductivity=0.13 mu=50
     gap Cavity thickness=50mm resistance=0.18
     solid Tiles thickness=20mm conductivity=1 sd=6m
-    {rows}
+    """)
+  year = """
     season Winter days=120 indoor=20 indoor-humidity=55% outdoor=-8 outdoor-humidity=85%
     season Spring days=25 indoor=20 indoor-humidity=50% outdoor=12 outdoor-humidity=70%
     season Summer days=100 indoor=20 indoor-humidity=55% outdoor=17 outdoor-humidity=70%
     season Autumn days=121 indoor=20 indoor-humidity=50% outdoor=10 outdoor-humidity=80%
     limit water=300g
     """
-  expect_year(wall, 1, [
+  expect_year(wall, year, 1, [
     "Winter: 337.2 g/m², condenses",
     "Spring: 280.0 g/m²",
     "Summer: 0.0 g/m²",
@@ -391,23 +383,21 @@ test "each joint has its own peak, and the limit is on the total" with scenarios
 }
 
 test "a wall that never dries gets its cautions before the verdict" with scenarios {
-  wall = """
-    {airs}
-    solid Gypsum thickness=12.5mm conductivity=0.25 mu=8
-    solid Wool thickness=140mm conductivity=0.04 mu=1
-    gap Void thickness=25mm resistance=1
-    solid Steel thickness=1mm conductivity=50 sd=1500m
-    saturation -10 259
-    saturation 0 611
-    saturation 5 872
-    saturation 10 1227
-    saturation 15 1704
-    saturation 20 2337
+  wall = file_with(
+    """
+      solid Gypsum thickness=12.5mm conductivity=0.25 mu=8
+      solid Wool thickness=140mm conductivity=0.04 mu=1
+      gap Void thickness=25mm resistance=1
+      solid Steel thickness=1mm conductivity=50 sd=1500m
+      """,
+    rows.replace("saturation -5 401\n", ""),
+  )
+  year = """
     season Summer days=165 indoor=20 indoor-humidity=55% outdoor=12 outdoor-humidity=70%
     season Winter days=200 indoor=20 indoor-humidity=50% outdoor=-5 outdoor-humidity=80%
     limit water=100000g
     """
-  expect_year(wall, 1, [
+  expect_year(wall, year, 1, [
     "Summer: 7973.0 g/m²",
     "Winter: 17441.4 g/m², condenses",
     "Between 3. Void and 4. Steel: up to 17441.4 g/m²",
@@ -427,15 +417,15 @@ test "a year with no condensation gets no caution for rows that no season reache
     solid Render thickness=20mm conductivity=0.8 mu=20
     """
   table = rows.replace("saturation -5 401\n", "")
-  wall = """
-    {wall_of(layers, table).replace("temperature=-5", "temperature=-10")}
+  wall = file_with(layers, table).replace("temperature=-5", "temperature=-10")
+  year = """
     season Winter days=121 indoor=20 indoor-humidity=50% outdoor=0 outdoor-humidity=85%
     season Mild days=92 indoor=20 indoor-humidity=55% outdoor=10 outdoor-humidity=75%
     season Summer days=61 indoor=20 indoor-humidity=60% outdoor=18 outdoor-humidity=70%
     season Mild days=92 indoor=20 indoor-humidity=55% outdoor=10 outdoor-humidity=75%
     limit water=0g
     """
-  expect_year(wall, 0, [
+  expect_year(wall, year, 0, [
     "Winter: 0.0 g/m²",
     "Mild: 0.0 g/m²",
     "Summer: 0.0 g/m²",
@@ -445,23 +435,23 @@ test "a year with no condensation gets no caution for rows that no season reache
 }
 
 test "surface condensation takes the place of the amounts" with scenarios {
-  wall = """
-    {airs}
+  wall = file_with("""
     solid Concrete thickness=150mm conductivity=2.3 mu=100
-    {rows}
+    """)
+  year = """
     season Summer days=200 indoor=20 indoor-humidity=50% outdoor=15 outdoor-humidity=70%
     season Autumn days=65 indoor=20 indoor-humidity=70% outdoor=0 outdoor-humidity=80%
     season Winter days=100 indoor=20 indoor-humidity=70% outdoor=-10 outdoor-humidity=80%
     limit water=500g
     """
-  expect_year(wall, 1, ["SURFACE CONDENSATION in Autumn"])
+  expect_year(wall, year, 1, ["SURFACE CONDENSATION in Autumn"])
 }
 
 // The example has this wall and these months, but for its vapor barrier.
 test "a year that begins in January carries December's water" with scenarios {
   wall =
     twelve_months.utf8_lossy().replace("solid  Vapor barrier", "#").replace("Mineral wool", "Wool")
-  expect_year(wall, 1, [
+  expect_year(wall, "", 1, [
     "January: 1666.4 g/m², condenses",
     "February: 2266.7 g/m², condenses",
     "March: 2670.2 g/m², condenses",
@@ -488,32 +478,8 @@ test "a year with a month missing is rejected" with scenarios {
   })
 }
 
-// The cases from here on came with the ticket for materials.
-fn wall_with(lines: Str) -> Text {
-  """
-    indoor temperature=20 humidity=50% surface-resistance=0.13
-    outdoor temperature=-5 humidity=80% surface-resistance=0.04
-    {lines}
-    saturation -5 401
-    saturation 0 611
-    saturation 5 872
-    saturation 10 1227
-    saturation 15 1704
-    saturation 20 2337
-    """
-}
-
-fn year_with(lines: Str) -> Text {
-  """
-    {wall_with(lines)}
-    season Winter days=90 indoor=20 indoor-humidity=50% outdoor=-5 outdoor-humidity=80%
-    season Summer days=275 indoor=20 indoor-humidity=55% outdoor=15 outdoor-humidity=70%
-    limit water=500g
-    """
-}
-
 test "the usual report shows the values and names that layers take from materials" with scenarios {
-  wall = wall_with("""
+  wall = file_with("""
     material gypsum thickness=12.5mm conductivity=0.25 mu=8
     material wool conductivity=0.04 mu=1
     material steel conductivity=50 sd=1500m
@@ -593,7 +559,7 @@ test "the usual report shows the values and names that layers take from material
 }
 
 test "the year follows layers whose mu or sd replaces their material's" with scenarios {
-  wall = year_with("""
+  wall = file_with("""
     material board thickness=12mm conductivity=0.13 mu=50
     solid Painted lining material=board sd=1.5m
     material wool conductivity=0.04 sd=0.2m
@@ -601,7 +567,7 @@ test "the year follows layers whose mu or sd replaces their material's" with sce
     solid thickness=100mm material=wool
     solid material=board
     """)
-  expect_year(wall, 0, [
+  expect_year(wall, two_seasons, 0, [
     "Winter: 359.5 g/m², condenses",
     "Summer: 0.0 g/m²",
     "Between 3. wool and 4. board: up to 359.5 g/m²",
@@ -610,7 +576,7 @@ test "the year follows layers whose mu or sd replaces their material's" with sce
 }
 
 test "a gap may name a material, and two materials may differ only by a capital" with scenarios {
-  wall = year_with("""
+  wall = file_with("""
     material Block conductivity=0.5 mu=8
     material block conductivity=0.77 mu=10
     material foil-faced resistance=0.44
@@ -619,7 +585,7 @@ test "a gap may name a material, and two materials may differ only by a capital"
     gap Cavity thickness=25mm material=foil-faced
     solid thickness=100mm material=block
     """)
-  expect_year(wall, 1, [
+  expect_year(wall, two_seasons, 1, [
     "Winter: 1013.7 g/m², condenses",
     "Summer: 0.0 g/m²",
     "Between 3. Cavity and 4. block: up to 1013.7 g/m²",
@@ -652,14 +618,11 @@ test "both reports reject a mistake in a material or its use" with scenarios {
       "line 4: thickness is missing, as in thickness=100mm",
     ),
   )
-  with_tool(() => {
-    expect run_command("-", input: wall_with(lines).bytes) == rejection(message)
-    expect run_command("--year -", input: year_with(lines).bytes) == rejection(message)
-  })
+  expect rejected_by_both(file_with(lines)) == rejection(message)
 }
 
-// The cases from here on came with the ticket about five slips.
-fn wall_of(layers: Str, table: Str = rows) -> Text {
+// Returns a file with these layers, between 20 °C indoors and -5 °C outdoors.
+fn file_with(layers: Str, table: Str = rows) -> Text {
   """
     indoor temperature=20 humidity=50% surface-resistance=0.13
     outdoor temperature=-5 humidity=80% surface-resistance=0.04
@@ -674,14 +637,17 @@ const two_seasons = """
   limit water=500g
   """
 
-// Expects both reports to reject the wall, with a message that has these words.
-fn expect_rejected(wall: Str, words: Str, year: Str = two_seasons) {
+// Expects both reports to reject the wall in the same way, and returns how. Only --year is given
+// the year's lines.
+fn rejected_by_both(wall: Str, year: Str = two_seasons) -> CommandResult {
+  var usual = CommandResult { exit_code: 0 }
   with_tool(() => {
-    result = run_command("-", input: wall.bytes)
-    expect result.exit_code == 2 and result.stdout == ""
-    expect result.stderr.contains(words)
-    expect run_command("--year -", input: "{wall}\n{year}".bytes) == result
+    usual = run_command("-", input: wall.bytes)
+    expect usual.exit_code == 2 and usual.stdout == ""
+    expect run_command("--year -", input: "{wall}\n{year}".bytes) == usual
   })
+
+  usual
 }
 
 test "an air gap can't pass as a solid by a longer name, or by a material" with scenarios {
@@ -692,17 +658,17 @@ test "an air gap can't pass as a solid by a longer name, or by a material" with 
       "solid Behind brick thickness=50mm material=air-gap",
     ),
   )
-  wall = wall_of("""
+  wall = file_with("""
     {material}
     solid Block thickness=100mm conductivity=1.1 sd=20m
     {gap}
     solid Brick thickness=100mm conductivity=0.77 mu=10
     """)
-  expect_rejected(wall.replace("50%", "75%"), "radiation")
+  expect rejected_by_both(wall.replace("50%", "75%")).stderr.contains("radiation")
 }
 
 test "a cavity that's rejected as a solid may be a filled one" with scenarios {
-  wall = wall_of("""
+  wall = file_with("""
     solid Gypsum board thickness=12.5mm conductivity=0.25 mu=8
     solid Service cavity thickness=140mm conductivity=0.04 mu=1
     solid Vapor barrier thickness=0.2mm conductivity=0.33 sd=50m
@@ -710,7 +676,7 @@ test "a cavity that's rejected as a solid may be a filled one" with scenarios {
     gap Cavity thickness=50mm resistance=0.18
     solid Brick thickness=102.5mm conductivity=0.77 mu=10
     """)
-  expect_rejected(wall, "filled")
+  expect rejected_by_both(wall).stderr.contains("filled")
 
   // Following that advice shows the condensation.
   with_tool(() => {
@@ -730,7 +696,7 @@ const timber_frame = """
   """
 
 test "a table in hPa is rejected" with scenarios {
-  wall = wall_of(timber_frame, """
+  wall = file_with(timber_frame, """
     saturation -10 2.59
     saturation -5 4.01
     saturation 0 6.11
@@ -741,11 +707,11 @@ test "a table in hPa is rejected" with scenarios {
     """)
   example = twelve_months.utf8_lossy()
   months = example.lines().filter(line => line.starts_with("season ")).join("\n")
-  expect_rejected(wall, "Pa", year: "{months}\nlimit water=500g")
+  expect rejected_by_both(wall, year: "{months}\nlimit water=500g").stderr.contains("Pa")
 }
 
 test "a table may have just 100 Pa at 0 °C, and less below that" with scenarios {
-  wall = wall_of(timber_frame, """
+  wall = file_with(timber_frame, """
     saturation -10 42
     saturation -5 66
     saturation 0 100
@@ -754,7 +720,7 @@ test "a table may have just 100 Pa at 0 °C, and less below that" with scenarios
     saturation 15 279
     saturation 20 382
     """)
-  expect_year("{wall}\n{two_seasons}", 1, [
+  expect_year(wall, two_seasons, 1, [
     "Winter: 661.8 g/m², condenses",
     "Summer: 0.0 g/m²",
     "Between 2. Wool and 3. OSB: up to 661.8 g/m²",
@@ -763,7 +729,7 @@ test "a table may have just 100 Pa at 0 °C, and less below that" with scenarios
 }
 
 test "names may have numbers and units that make no length, or one that's given" with scenarios {
-  wall = wall_of("""
+  wall = file_with("""
     material gypsum thickness=12.5mm conductivity=0.25 mu=8
     material film thickness=0.2mm conductivity=0.33 sd=50m
     material cavity-wool conductivity=0.04 mu=1
@@ -777,7 +743,7 @@ test "names may have numbers and units that make no length, or one that's given"
     solid Brick thickness=102.5mm conductivity=0.77 mu=10
     """)
   name = each("Cavity 0.18 m²K/W", "Cavity, vents 500 mm2/m", "Cavity, ties 4/m²")
-  expect_year("{wall.replace("Cavity 0.18 m²K/W", name)}\n{two_seasons}", 0, [
+  expect_year(wall.replace("Cavity 0.18 m²K/W", name), two_seasons, 0, [
     "Winter: 273.6 g/m², condenses",
     "Summer: 0.0 g/m²",
     "Between 4. Stud cavity wool 5 kg/m² and 5. osb-12mm: up to 273.6 g/m²",
@@ -787,7 +753,7 @@ test "names may have numbers and units that make no length, or one that's given"
 
 test "a length in a layer's name doesn't give way to its material's value" with scenarios {
   (name, key) = each(("Sheathing 15mm", "thickness"), ("Sheathing sd-value 10m", "sd"))
-  wall = wall_of("""
+  wall = file_with("""
     material gypsum thickness=12.5mm conductivity=0.25 mu=8
     material wool conductivity=0.04 mu=1
     solid Painted lining material=gypsum sd=5m
@@ -795,18 +761,18 @@ test "a length in a layer's name doesn't give way to its material's value" with 
     solid Between studs material=wool thickness=140mm
     solid {name} material=gypsum
     """)
-  expect_rejected(wall, key)
+  expect rejected_by_both(wall).stderr.contains(key)
 }
 
 const brick = "solid Brick thickness=102.5mm conductivity=0.77 mu=10"
 
 test "a gap's material isn't lost for want of its =" with scenarios {
-  wall = wall_of("""
+  wall = file_with("""
     material foil-faced resistance=0.44 sd=50m
     gap Cavity material foil-faced thickness=25mm resistance=0.44
     {brick}
     """)
-  expect_rejected(wall, "material=")
+  expect rejected_by_both(wall).stderr.contains("material=")
 }
 
 test "of two mistakes in a layer, the one about a gap or a key is reported" with scenarios {
@@ -827,5 +793,5 @@ test "of two mistakes in a layer, the one about a gap or a key is reported" with
       "conductivity",
     ),
   )
-  expect_rejected(wall_of("{material}\n{layer}\n{brick}"), words)
+  expect rejected_by_both(file_with("{material}\n{layer}\n{brick}")).stderr.contains(words)
 }

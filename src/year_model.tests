@@ -1,5 +1,6 @@
-// Compares the year with a plain model of the ticket's words. The model keeps the water at each
-// depth, and redraws the vapor line whenever one dries. It's exact, so that ties are compared too.
+// Compares the year with a plain model of the method that README.md describes. The model keeps the
+// water at each depth, and redraws the vapor line whenever one dries. It's exact, so that ties are
+// compared too.
 import random
 import ./fraction { Figure, Fraction, Positive }
 import ./profile
