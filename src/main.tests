@@ -9,6 +9,43 @@ const studs: [u8] = embed "../examples/materials.wall"
 const twelve_months: [u8] = embed "../examples/year.wall"
 const cautions_report: [u8] = embed "golden/cautions.report"
 const cold_store_report: [u8] = embed "golden/cold_store.report"
+const materials_report: [u8] = embed "golden/materials.report"
+
+const rows = """
+  saturation -10 259
+  saturation -5 401
+  saturation 0 611
+  saturation 5 872
+  saturation 10 1227
+  saturation 15 1704
+  saturation 20 2337
+  """
+
+const brick = "solid Brick thickness=102.5mm conductivity=0.77 mu=10"
+
+const timber_frame = """
+  solid Gypsum thickness=12.5mm conductivity=0.25 mu=8
+  solid Wool thickness=140mm conductivity=0.04 mu=1
+  solid OSB thickness=12mm conductivity=0.13 mu=50
+  gap Cavity thickness=50mm resistance=0.18
+  solid Brick thickness=102.5mm conductivity=0.77 mu=10
+  """
+
+const two_seasons = """
+  season Winter days=90 indoor=20 indoor-humidity=50% outdoor=-5 outdoor-humidity=80%
+  season Summer days=275 indoor=20 indoor-humidity=55% outdoor=15 outdoor-humidity=70%
+  limit water=500g
+  """
+
+// Returns a file with these layers, between 20 °C indoors and -5 °C outdoors.
+fn file_with(layers: Str, table: Str = rows) -> Text {
+  """
+    indoor temperature=20 humidity=50% surface-resistance=0.13
+    outdoor temperature=-5 humidity=80% surface-resistance=0.04
+    {layers}
+    {table}
+    """
+}
 
 fn with_tool(scene: fn()) {
   scenarios.run(
@@ -22,6 +59,90 @@ fn with_tool(scene: fn()) {
 fn rejection(message: Str) -> CommandResult {
   CommandResult { exit_code: 2, stderr: "wall-profiler: {message}\n" }
 }
+
+fn expect_year(wall: Str, year: Str, exit_code: u8, lines: [Str]) {
+  with_tool(() => {
+    expect run_command("--year -", input: "{wall}\n{year}".bytes)
+      == CommandResult { exit_code, stdout: "{lines.join("\n")}\n" }
+  })
+}
+
+// Expects both reports to reject the wall in the same way, and returns how. Only --year is given
+// the year's lines.
+fn rejected_by_both(wall: Str, year: Str = two_seasons) -> CommandResult {
+  var usual = CommandResult { exit_code: 0 }
+  with_tool(() => {
+    usual = run_command("-", input: wall.bytes)
+    expect usual.exit_code == 2 and usual.stdout == ""
+    expect run_command("--year -", input: "{wall}\n{year}".bytes) == usual
+  })
+
+  usual
+}
+
+// Reading the file and writing the report.
+
+test "a file that can't be read is rejected" with scenarios {
+  with_tool(() => {
+    expect run_command("x") == rejection("\"x\": no such file or folder")
+    expect run_command("-", input: [u8(0xff)]) == rejection("the file isn't UTF-8 text")
+    expect run_command("").exit_code == 2
+    expect run_command("--help").stdout.contains("usage")
+  })
+}
+
+test "a comment that ends with a line separator doesn't hide the next layer" with scenarios {
+  with_tool(() => {
+    foil = "solid Foil thickness=1mm conductivity=1 sd=900m"
+    expect run_command(
+      "-",
+      input: cavity.replace("mu=1\n", "mu=1  # a batt\u{2028}{foil}\n"),
+    ).exit_code == 1
+  })
+}
+
+test "a report that nobody receives gives no verdict" with scenarios {
+  with_tool(() => {
+    process = start_command(each("cavity", "--year year"))
+    process.close_output()
+    expect process.wait_for_exit(1m) == 3
+  })
+}
+
+test "both reports reject the same mistakes" with scenarios {
+  (part, mistake) = each(
+    ("season February", "#"),
+    ("days=28", "days=28.5"),
+    ("outdoor=-1 ", "outdoor=-11 "),
+    ("temperature=-5", "temperature=-11"),
+    ("water=500g", "water=500"),
+    ("resistance=0.18", "conductivity=0.025"),
+  )
+  _ = rejected_by_both(twelve_months.utf8_lossy().replace(part, mistake), year: "")
+}
+
+// Changes one byte of a valid file, or truncates it there.
+fn damaged(file: [u8], position: u16, new_byte: u8?) -> List<u8> {
+  var input = copy file
+  index = Int(position) % input.size
+  if new_byte is some(byte) { input[index] = byte } else { input.truncate(index) }
+  input
+}
+
+test "a damaged file doesn't crash or hang either report" (position: u16, new_byte: u8?) {
+  for (file, is_year) in [(cavity, false), (twelve_months, true)] {
+    input = damaged(file, position, new_byte)
+    _ = tasks.isolated(limits: tasks.Limits { cpu: :total(1s), memory: 1 << 28 }, () => {
+      survey = survey_file(input) catch _ { return 0 }
+      if not is_year { return report.write(survey).size }
+
+      year = follow_year(survey.wall) catch _ { return 0 }
+      year_report.write(survey.wall, year).size
+    })
+  }
+}
+
+// The usual report.
 
 test "a dry wall exits with 0" with scenarios {
   with_tool(() => {
@@ -47,53 +168,6 @@ test "condensation inside a thick layer exits with 1" with scenarios {
 test "the whole report, with its charts, is the one in examples/" with scenarios {
   with_tool(() => {
     expect run_command("block").stdout == block_report.utf8_lossy()
-  })
-}
-
-test "an air gap with a conductivity gets an explanation and no report" with scenarios {
-  with_tool(() => {
-    expect run_command("-", input: cavity.replace("resistance=0.18", "conductivity=0.025"))
-      == rejection(
-        "line 9: an air gap can't have a conductivity. Heat also crosses a gap by radiation and "
-          + "moving air, so thickness divided by conductivity would overstate its insulation. Remove "
-          + "the conductivity and state the gap's own thermal resistance, as in resistance=0.18"
-      )
-  })
-}
-
-test "a comment that ends with a line separator doesn't hide the next layer" with scenarios {
-  with_tool(() => {
-    foil = "solid Foil thickness=1mm conductivity=1 sd=900m"
-    expect run_command(
-      "-",
-      input: cavity.replace("mu=1\n", "mu=1  # a batt\u{2028}{foil}\n"),
-    ).exit_code == 1
-  })
-}
-
-test "doubtful values get a caution, and still a verdict" with scenarios {
-  with_tool(() => {
-    expect not run_command("cavity").stdout.contains("CAUTION")
-    doubtful = cavity.replace("resistance=0.18", "resistance=2").replace("saturation   10", "#")
-    result = run_command("-", input: doubtful)
-    expect result.exit_code == 0
-    expect result.stdout.contains("\nCAUTION: The saturation table jumps from 5 °C to 15 °C.")
-    expect result.stdout.contains("\nCAUTION: 4. Cavity: its resistance is as high as still air's")
-  })
-}
-
-test "a dry wall gets both kinds of caution, just above its verdict" with scenarios {
-  layers = """
-    solid Gypsum thickness=12.5mm conductivity=0.25 mu=8
-    solid Barrier thickness=0.2mm conductivity=0.33 sd=50m
-    solid Wool thickness=140mm conductivity=0.04 mu=1
-    gap Cavity thickness=56mm resistance=2
-    solid Brick thickness=102.5mm conductivity=0.77 mu=10
-    """
-  wall = file_with(layers, rows.replace("saturation 10 1227\n", ""))
-  with_tool(() => {
-    expect run_command("-", input: wall.bytes)
-      == CommandResult { exit_code: 0, stdout: cautions_report.utf8_lossy() }
   })
 }
 
@@ -129,63 +203,16 @@ test "the most extreme numbers give a report" with scenarios {
   })
 }
 
-test "air that's beyond the saturation table is rejected" with scenarios {
+test "the usual report is the same with seasons, a limit, both or neither" with scenarios {
   with_tool(() => {
-    table_range = "the saturation table runs from -10 °C to 20 °C, but it has to cover the"
-    expect run_command("-", input: cavity.replace("=20 ", "=21 "))
-      == rejection("{table_range} indoor air at 21 °C")
-    expect run_command("-", input: cavity.replace("=-5 ", "=-10.5 "))
-      == rejection("{table_range} outdoor air at -10.5 °C")
+    bare = run_command("-", input: twelve_months.replace("season ", "#").replace("limit ", "#"))
+    expect bare.exit_code == 1 and bare.stdout.starts_with("LAYERS")
+    expect run_command("year") == bare
+    expect run_command("-", input: twelve_months.replace(each("season ", "limit "), "#")) == bare
   })
 }
 
-test "a season that's beyond the table is reported before the outdoor line" with scenarios {
-  wall = file_with(brick).replace("temperature=-5", "temperature=-12")
-  seasons = """
-    season Winter days=355 indoor=20 indoor-humidity=50% outdoor=0 outdoor-humidity=80%
-    season Heatwave days=10 indoor=20 indoor-humidity=50% outdoor=30 outdoor-humidity=50%
-    """
-  expect rejected_by_both("{wall}\n{seasons}", year: "").stderr
-    .contains("outdoor air at 30 °C in Heatwave")
-}
-
-test "a file that can't be read is rejected" with scenarios {
-  with_tool(() => {
-    expect run_command("x") == rejection("\"x\": no such file or folder")
-    expect run_command("-", input: [u8(0xff)]) == rejection("the file isn't UTF-8 text")
-    expect run_command("").exit_code == 2
-    expect run_command("--help").stdout.contains("usage")
-  })
-}
-
-test "a report that nobody receives gives no verdict" with scenarios {
-  with_tool(() => {
-    process = start_command(each("cavity", "--year year"))
-    process.close_output()
-    expect process.wait_for_exit(1m) == 3
-  })
-}
-
-// Changes one byte of a valid file, or truncates it there.
-fn damaged(file: [u8], position: u16, new_byte: u8?) -> List<u8> {
-  var input = copy file
-  index = Int(position) % input.size
-  if new_byte is some(byte) { input[index] = byte } else { input.truncate(index) }
-  input
-}
-
-test "a damaged file doesn't crash or hang either report" (position: u16, new_byte: u8?) {
-  for (file, is_year) in [(cavity, false), (twelve_months, true)] {
-    input = damaged(file, position, new_byte)
-    _ = tasks.isolated(limits: tasks.Limits { cpu: :total(1s), memory: 1 << 28 }, () => {
-      survey = survey_file(input) catch _ { return 0 }
-      if not is_year { return report.write(survey).size }
-
-      year = follow_year(survey.wall) catch _ { return 0 }
-      year_report.write(survey.wall, year).size
-    })
-  }
-}
+// The year report.
 
 test "--year follows the example through its twelve months" with scenarios {
   with_tool(() => {
@@ -212,15 +239,6 @@ test "--year follows the example through its twelve months" with scenarios {
   })
 }
 
-test "the usual report is the same with seasons, a limit, both or neither" with scenarios {
-  with_tool(() => {
-    bare = run_command("-", input: twelve_months.replace("season ", "#").replace("limit ", "#"))
-    expect bare.exit_code == 1 and bare.stdout.starts_with("LAYERS")
-    expect run_command("year") == bare
-    expect run_command("-", input: twelve_months.replace(each("season ", "limit "), "#")) == bare
-  })
-}
-
 test "--year needs seasons and a limit" with scenarios {
   with_tool(() => {
     expect run_command("--year -", input: twelve_months.replace("limit ", "#"))
@@ -232,58 +250,14 @@ test "--year needs seasons and a limit" with scenarios {
   })
 }
 
-test "both reports reject the same mistakes" with scenarios {
-  (part, mistake) = each(
-    ("season February", "#"),
-    ("days=28", "days=28.5"),
-    ("outdoor=-1 ", "outdoor=-11 "),
-    ("temperature=-5", "temperature=-11"),
-    ("water=500g", "water=500"),
-    ("resistance=0.18", "conductivity=0.025"),
-  )
-  _ = rejected_by_both(twelve_months.utf8_lossy().replace(part, mistake), year: "")
-}
-
-test "the most extreme numbers give a year report" with scenarios {
-  (least, most) = ("0.000000001", "9223372036.854775807")
-  (thickness, resistance) = (each(least, most), each(least, most))
+test "a year with a month missing is rejected" with scenarios {
   with_tool(() => {
-    result = run_command("--year -", input: """
-      indoor temperature=0 humidity=0% surface-resistance=0
-      outdoor temperature=0 humidity=0% surface-resistance=0
-      gap A thickness={thickness}mm resistance={most} mu={resistance}
-      gap B thickness={thickness}mm resistance={least} mu={resistance}
-      saturation -273.15 {least}
-      saturation {most} {most}
-      season All days=366 indoor={most} indoor-humidity=99% outdoor=-273.15 outdoor-humidity=0%
-      limit water={most}g
-      """)
-    expect result.exit_code == 1 and result.stdout.ends_with("\nNEVER DRIES\n")
+    wall = twelve_months.replace("sd=2m", "sd=50m").replace("season February", "#")
+    expect run_command("--year -", input: wall) == rejection(
+      "the seasons' days must be whole, above 0, and total 365 or 366, but they total 337"
+    )
   })
 }
-
-test "the README's example of materials gives the report of its values written out" with scenarios {
-  written_out = file_with("""
-    solid  Painted lining  thickness=12.5mm  conductivity=0.25   sd=5m
-    solid  Over studs      thickness=50mm    conductivity=0.035  mu=1
-    solid  Between studs   thickness=140mm   conductivity=0.04   mu=1
-    solid  gypsum          thickness=12.5mm  conductivity=0.25   mu=8
-    """)
-  with_tool(() => {
-    result = run_command("-", input: studs)
-    expect result.exit_code == 0 and result == run_command("-", input: written_out.bytes)
-  })
-}
-
-const rows = """
-  saturation -10 259
-  saturation -5 401
-  saturation 0 611
-  saturation 5 872
-  saturation 10 1227
-  saturation 15 1704
-  saturation 20 2337
-  """
 
 const lining_and_board = """
   indoor temperature=20 humidity=50% surface-resistance=0
@@ -296,13 +270,6 @@ const lining_and_board = """
   saturation 15 1500
   saturation 20 2000
   """
-
-fn expect_year(wall: Str, year: Str, exit_code: u8, lines: [Str]) {
-  with_tool(() => {
-    expect run_command("--year -", input: "{wall}\n{year}".bytes)
-      == CommandResult { exit_code, stdout: "{lines.join("\n")}\n" }
-  })
-}
 
 test "water lingers after its season, and may just reach the limit" with scenarios {
   year = """
@@ -382,6 +349,87 @@ test "each joint has its own peak, and the limit is on the total" with scenarios
   ])
 }
 
+test "surface condensation takes the place of the amounts" with scenarios {
+  wall = file_with("""
+    solid Concrete thickness=150mm conductivity=2.3 mu=100
+    """)
+  year = """
+    season Summer days=200 indoor=20 indoor-humidity=50% outdoor=15 outdoor-humidity=70%
+    season Autumn days=65 indoor=20 indoor-humidity=70% outdoor=0 outdoor-humidity=80%
+    season Winter days=100 indoor=20 indoor-humidity=70% outdoor=-10 outdoor-humidity=80%
+    limit water=500g
+    """
+  expect_year(wall, year, 1, ["SURFACE CONDENSATION in Autumn"])
+}
+
+// The example has this wall and these months, but for its vapor barrier.
+test "a year that begins in January carries December's water" with scenarios {
+  wall =
+    twelve_months.utf8_lossy().replace("solid  Vapor barrier", "#").replace("Mineral wool", "Wool")
+  expect_year(wall, "", 1, [
+    "January: 1666.4 g/m², condenses",
+    "February: 2266.7 g/m², condenses",
+    "March: 2670.2 g/m², condenses",
+    "April: 2579.4 g/m²",
+    "May: 1744.2 g/m²",
+    "June: 155.9 g/m²",
+    "July: 0.0 g/m²",
+    "August: 0.0 g/m²",
+    "September: 0.0 g/m²",
+    "October: 0.0 g/m²",
+    "November: 324.1 g/m², condenses",
+    "December: 944.6 g/m², condenses",
+    "Between 2. Wool and 3. OSB: up to 2670.2 g/m²",
+    "OVER THE LIMIT",
+  ])
+}
+
+test "the most extreme numbers give a year report" with scenarios {
+  (least, most) = ("0.000000001", "9223372036.854775807")
+  (thickness, resistance) = (each(least, most), each(least, most))
+  with_tool(() => {
+    result = run_command("--year -", input: """
+      indoor temperature=0 humidity=0% surface-resistance=0
+      outdoor temperature=0 humidity=0% surface-resistance=0
+      gap A thickness={thickness}mm resistance={most} mu={resistance}
+      gap B thickness={thickness}mm resistance={least} mu={resistance}
+      saturation -273.15 {least}
+      saturation {most} {most}
+      season All days=366 indoor={most} indoor-humidity=99% outdoor=-273.15 outdoor-humidity=0%
+      limit water={most}g
+      """)
+    expect result.exit_code == 1 and result.stdout.ends_with("\nNEVER DRIES\n")
+  })
+}
+
+// Cautions.
+
+test "doubtful values get a caution, and still a verdict" with scenarios {
+  with_tool(() => {
+    expect not run_command("cavity").stdout.contains("CAUTION")
+    doubtful = cavity.replace("resistance=0.18", "resistance=2").replace("saturation   10", "#")
+    result = run_command("-", input: doubtful)
+    expect result.exit_code == 0
+    expect result.stdout.contains("\nCAUTION: The saturation table jumps from 5 °C to 15 °C.")
+    expect result.stdout.contains("\nCAUTION: 4. Cavity: its resistance is as high as still air's")
+  })
+}
+
+test "a dry wall gets both kinds of caution, just above its verdict" with scenarios {
+  layers = """
+    solid Gypsum thickness=12.5mm conductivity=0.25 mu=8
+    solid Barrier thickness=0.2mm conductivity=0.33 sd=50m
+    solid Wool thickness=140mm conductivity=0.04 mu=1
+    gap Cavity thickness=56mm resistance=2
+    solid Brick thickness=102.5mm conductivity=0.77 mu=10
+    """
+  wall = file_with(layers, rows.replace("saturation 10 1227\n", ""))
+  with_tool(() => {
+    expect run_command("-", input: wall.bytes)
+      == CommandResult { exit_code: 0, stdout: cautions_report.utf8_lossy() }
+  })
+}
+
 test "a wall that never dries gets its cautions before the verdict" with scenarios {
   wall = file_with(
     """
@@ -434,47 +482,73 @@ test "a year with no condensation gets no caution for rows that no season reache
   ])
 }
 
-test "surface condensation takes the place of the amounts" with scenarios {
-  wall = file_with("""
-    solid Concrete thickness=150mm conductivity=2.3 mu=100
-    """)
-  year = """
-    season Summer days=200 indoor=20 indoor-humidity=50% outdoor=15 outdoor-humidity=70%
-    season Autumn days=65 indoor=20 indoor-humidity=70% outdoor=0 outdoor-humidity=80%
-    season Winter days=100 indoor=20 indoor-humidity=70% outdoor=-10 outdoor-humidity=80%
-    limit water=500g
-    """
-  expect_year(wall, year, 1, ["SURFACE CONDENSATION in Autumn"])
+// The saturation table.
+
+test "air that's beyond the saturation table is rejected" with scenarios {
+  with_tool(() => {
+    table_range = "the saturation table runs from -10 °C to 20 °C, but it has to cover the"
+    expect run_command("-", input: cavity.replace("=20 ", "=21 "))
+      == rejection("{table_range} indoor air at 21 °C")
+    expect run_command("-", input: cavity.replace("=-5 ", "=-10.5 "))
+      == rejection("{table_range} outdoor air at -10.5 °C")
+  })
 }
 
-// The example has this wall and these months, but for its vapor barrier.
-test "a year that begins in January carries December's water" with scenarios {
-  wall =
-    twelve_months.utf8_lossy().replace("solid  Vapor barrier", "#").replace("Mineral wool", "Wool")
-  expect_year(wall, "", 1, [
-    "January: 1666.4 g/m², condenses",
-    "February: 2266.7 g/m², condenses",
-    "March: 2670.2 g/m², condenses",
-    "April: 2579.4 g/m²",
-    "May: 1744.2 g/m²",
-    "June: 155.9 g/m²",
-    "July: 0.0 g/m²",
-    "August: 0.0 g/m²",
-    "September: 0.0 g/m²",
-    "October: 0.0 g/m²",
-    "November: 324.1 g/m², condenses",
-    "December: 944.6 g/m², condenses",
-    "Between 2. Wool and 3. OSB: up to 2670.2 g/m²",
+test "a season that's beyond the table is reported before the outdoor line" with scenarios {
+  wall = file_with(brick).replace("temperature=-5", "temperature=-12")
+  seasons = """
+    season Winter days=355 indoor=20 indoor-humidity=50% outdoor=0 outdoor-humidity=80%
+    season Heatwave days=10 indoor=20 indoor-humidity=50% outdoor=30 outdoor-humidity=50%
+    """
+  expect rejected_by_both("{wall}\n{seasons}", year: "").stderr
+    .contains("outdoor air at 30 °C in Heatwave")
+}
+
+test "a table in hPa is rejected" with scenarios {
+  wall = file_with(timber_frame, """
+    saturation -10 2.59
+    saturation -5 4.01
+    saturation 0 6.11
+    saturation 5 8.72
+    saturation 10 12.27
+    saturation 15 17.04
+    saturation 20 23.37
+    """)
+  example = twelve_months.utf8_lossy()
+  months = example.lines().filter(line => line.starts_with("season ")).join("\n")
+  expect rejected_by_both(wall, year: "{months}\nlimit water=500g").stderr.contains("Pa")
+}
+
+test "a table may have just 100 Pa at 0 °C, and less below that" with scenarios {
+  wall = file_with(timber_frame, """
+    saturation -10 42
+    saturation -5 66
+    saturation 0 100
+    saturation 5 143
+    saturation 10 201
+    saturation 15 279
+    saturation 20 382
+    """)
+  expect_year(wall, two_seasons, 1, [
+    "Winter: 661.8 g/m², condenses",
+    "Summer: 0.0 g/m²",
+    "Between 2. Wool and 3. OSB: up to 661.8 g/m²",
     "OVER THE LIMIT",
   ])
 }
 
-test "a year with a month missing is rejected" with scenarios {
+// Materials.
+
+test "the README's example of materials gives the report of its values written out" with scenarios {
+  written_out = file_with("""
+    solid  Painted lining  thickness=12.5mm  conductivity=0.25   sd=5m
+    solid  Over studs      thickness=50mm    conductivity=0.035  mu=1
+    solid  Between studs   thickness=140mm   conductivity=0.04   mu=1
+    solid  gypsum          thickness=12.5mm  conductivity=0.25   mu=8
+    """)
   with_tool(() => {
-    wall = twelve_months.replace("sd=2m", "sd=50m").replace("season February", "#")
-    expect run_command("--year -", input: wall) == rejection(
-      "the seasons' days must be whole, above 0, and total 365 or 366, but they total 337"
-    )
+    result = run_command("-", input: studs)
+    expect result.exit_code == 0 and result == run_command("-", input: written_out.bytes)
   })
 }
 
@@ -489,72 +563,8 @@ test "the usual report shows the values and names that layers take from material
     solid Sheathing material=gypsum thickness=15mm
     """)
   with_tool(() => {
-    expect run_command("-", input: wall.bytes) == CommandResult {
-      exit_code: 1,
-      stdout: """
-        LAYERS                   Thickness  Thermal resistance  Vapor resistance
-                                        mm               m²K/W          m of air
-        Inner surface                                    0.130
-        1. gypsum         solid      12.50               0.050             0.100
-        2. Over studs     solid      50.00               1.429             0.050
-        3. Between studs  solid     140.00               3.500             0.140
-        4. Sheathing      solid      15.00               0.060             0.120
-        Outer surface                                    0.040
-        Total                       217.50               5.209             0.410
-
-        PROFILES           Depth  Temperature   Vapor  Saturation  Humidity
-                              mm           °C      Pa          Pa         %
-        Indoor air                      20.00  1168.5      2337.0      50.0
-        1. gypsum
-           inner face       0.00        19.38  1168.5      2258.0      51.7
-           outer face      12.50        19.14   961.7      2227.6      43.1
-        2. Over studs
-           inner face      12.50        19.14   961.7      2227.6      43.1
-           outer face      62.50        12.28   858.4      1444.4      59.4
-        3. Between studs
-           inner face      62.50        12.28   858.4      1444.4      59.4
-           outer face     202.50        -4.52   568.9       421.2     135.0  WET
-        4. Sheathing
-           inner face     202.50        -4.52   568.9       421.2     135.0  WET
-           outer face     217.50        -4.81   320.8       409.1      78.4
-        Outdoor air                     -5.00   320.8       401.0      80.0
-
-        TEMPERATURE in °C, with indoors on the left
-             20 |oooo                                                            |
-             18 |    oooo                                                        |
-             16 |        oooo                                                    |
-             14 |            ooooo                                               |
-             12 |                 ooooo                                          |
-             10 |                      ooooo                                     |
-              8 |                           ooooo                                |
-              6 |                                ooooo                           |
-              4 |                                     oooo                       |
-              2 |                                         ooooo                  |
-              0 |                                              ooooo             |
-             -2 |                                                   ooooo        |
-             -4 |                                                        oooooooo|
-          layer |-1-+------2-------+-------------------3--------------------+-4--|
-
-        VAPOR PRESSURE (o) and SATURATION PRESSURE (.) in Pa
-           2200 |......                                                          |
-           2000 |      ....                                                      |
-           1800 |          ..                                                    |
-           1600 |            .....                                               |
-           1400 |                 .....                                          |
-           1200 |o                     .......                                   |
-           1000 | ooooooooooo                 .......                            |
-            800 |            oooooooooooooooooooooooooooo....                    |
-            600 |                                        ooooooooooooooooooooo   |
-            400 |                                                       ......ooo|
-            wet |                                             ################## |
-          layer |-1-+------2-------+-------------------3--------------------+-4--|
-
-        CONDENSATION: vapor pressure reaches saturation at these depths from the inner surface.
-          3. Between studs: from 156.30 to 202.50 mm, reaching its outer face
-          4. Sheathing: from 202.50 to 211.89 mm, reaching its inner face
-
-        """,
-    }
+    expect run_command("-", input: wall.bytes)
+      == CommandResult { exit_code: 1, stdout: materials_report.utf8_lossy() }
   })
 }
 
@@ -621,33 +631,17 @@ test "both reports reject a mistake in a material or its use" with scenarios {
   expect rejected_by_both(file_with(lines)) == rejection(message)
 }
 
-// Returns a file with these layers, between 20 °C indoors and -5 °C outdoors.
-fn file_with(layers: Str, table: Str = rows) -> Text {
-  """
-    indoor temperature=20 humidity=50% surface-resistance=0.13
-    outdoor temperature=-5 humidity=80% surface-resistance=0.04
-    {layers}
-    {table}
-    """
-}
+// Air gaps.
 
-const two_seasons = """
-  season Winter days=90 indoor=20 indoor-humidity=50% outdoor=-5 outdoor-humidity=80%
-  season Summer days=275 indoor=20 indoor-humidity=55% outdoor=15 outdoor-humidity=70%
-  limit water=500g
-  """
-
-// Expects both reports to reject the wall in the same way, and returns how. Only --year is given
-// the year's lines.
-fn rejected_by_both(wall: Str, year: Str = two_seasons) -> CommandResult {
-  var usual = CommandResult { exit_code: 0 }
+test "an air gap with a conductivity gets an explanation and no report" with scenarios {
   with_tool(() => {
-    usual = run_command("-", input: wall.bytes)
-    expect usual.exit_code == 2 and usual.stdout == ""
-    expect run_command("--year -", input: "{wall}\n{year}".bytes) == usual
+    expect run_command("-", input: cavity.replace("resistance=0.18", "conductivity=0.025"))
+      == rejection(
+        "line 9: an air gap can't have a conductivity. Heat also crosses a gap by radiation and "
+          + "moving air, so thickness divided by conductivity would overstate its insulation. Remove "
+          + "the conductivity and state the gap's own thermal resistance, as in resistance=0.18"
+      )
   })
-
-  usual
 }
 
 test "an air gap can't pass as a solid by a longer name, or by a material" with scenarios {
@@ -687,46 +681,7 @@ test "a cavity that's rejected as a solid may be a filled one" with scenarios {
   })
 }
 
-const timber_frame = """
-  solid Gypsum thickness=12.5mm conductivity=0.25 mu=8
-  solid Wool thickness=140mm conductivity=0.04 mu=1
-  solid OSB thickness=12mm conductivity=0.13 mu=50
-  gap Cavity thickness=50mm resistance=0.18
-  solid Brick thickness=102.5mm conductivity=0.77 mu=10
-  """
-
-test "a table in hPa is rejected" with scenarios {
-  wall = file_with(timber_frame, """
-    saturation -10 2.59
-    saturation -5 4.01
-    saturation 0 6.11
-    saturation 5 8.72
-    saturation 10 12.27
-    saturation 15 17.04
-    saturation 20 23.37
-    """)
-  example = twelve_months.utf8_lossy()
-  months = example.lines().filter(line => line.starts_with("season ")).join("\n")
-  expect rejected_by_both(wall, year: "{months}\nlimit water=500g").stderr.contains("Pa")
-}
-
-test "a table may have just 100 Pa at 0 °C, and less below that" with scenarios {
-  wall = file_with(timber_frame, """
-    saturation -10 42
-    saturation -5 66
-    saturation 0 100
-    saturation 5 143
-    saturation 10 201
-    saturation 15 279
-    saturation 20 382
-    """)
-  expect_year(wall, two_seasons, 1, [
-    "Winter: 661.8 g/m², condenses",
-    "Summer: 0.0 g/m²",
-    "Between 2. Wool and 3. OSB: up to 661.8 g/m²",
-    "OVER THE LIMIT",
-  ])
-}
+// Values and lengths in a layer's name.
 
 test "names may have numbers and units that make no length, or one that's given" with scenarios {
   wall = file_with("""
@@ -763,8 +718,6 @@ test "a length in a layer's name doesn't give way to its material's value" with 
     """)
   expect rejected_by_both(wall).stderr.contains(key)
 }
-
-const brick = "solid Brick thickness=102.5mm conductivity=0.77 mu=10"
 
 test "a gap's material isn't lost for want of its =" with scenarios {
   wall = file_with("""
