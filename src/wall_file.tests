@@ -16,9 +16,9 @@ const sample = """
 
 type Letter = u8 where 'a' <= it <= 'z'
 
-// Returns what's wrong with the sample once a part of it has been replaced.
-fn complaint(part: Str, replacement: Str, text: Str = sample) -> Text {
-  _ = parse(text.replace(part, replacement)) catch e {
+// Returns what's wrong with the file, after the line's number if it has one, or else "nothing".
+fn complaint(file: Str) -> Text {
+  _ = parse(file) catch e {
     return if e.line is some(line) { "{line}: {e.message}" } else { e.message }
   }
 
@@ -65,14 +65,15 @@ test "a mistake has the same line number, whatever the line endings" {
 }
 
 test "a gap with a conductivity is rejected with the reason, even if it has a resistance too" {
-  message =
-    complaint("resistance=0.18", each("conductivity=0.025", "resistance=2 conductivity=0.025"))
+  message = complaint(
+    sample.replace("resistance=0.18", each("conductivity=0.025", "resistance=2 conductivity=0.025"))
+  )
   expect message.starts_with("6: an air gap can't have a conductivity.")
   expect message.contains("radiation and moving air") and message.contains("overstate")
 }
 
 test "a gap with a conductivity of 0 is told that it can't have one" {
-  expect complaint("resistance=0.18", "conductivity=0")
+  expect complaint(sample.replace("resistance=0.18", "conductivity=0"))
     .starts_with("6: an air gap can't have a conductivity.")
 }
 
@@ -80,14 +81,15 @@ test "a gap is told why it can't have a conductivity, however that's written" (f
   key = each("conductivity", "Conductivity", "λ")
   value = each("{figure}", "{figure}W/mK", "0,025", "")
   others = each("", "resistance=0.18", "resistance=0", "colour=red")
-  expect complaint("resistance=0.18", "{others} {key}={value}")
+  expect complaint(sample.replace("resistance=0.18", "{others} {key}={value}"))
     .starts_with("6: an air gap can't have a conductivity.")
 }
 
 test "a gap that's entered as a solid is rejected with the reason" {
   gap = "gap Cavity thickness=50mm resistance=0.18"
-  by_name = complaint(gap, "solid Cavity thickness=50mm conductivity=0.28 mu=1")
-  by_values = complaint(gap, "solid Luftschicht thickness=50mm conductivity=0.025 mu=1")
+  by_name = complaint(sample.replace(gap, "solid Cavity thickness=50mm conductivity=0.28 mu=1"))
+  by_values =
+    complaint(sample.replace(gap, "solid Luftschicht thickness=50mm conductivity=0.025 mu=1"))
   expect by_name.starts_with("6: this solid is named like an air gap")
   expect by_values.starts_with(
     "6: this solid has the conductivity and vapor resistance of still air"
@@ -98,17 +100,17 @@ test "a gap that's entered as a solid is rejected with the reason" {
 
 test "a gap's value that lacks its = isn't taken for part of its name" {
   joint = each(" ", ":", ": ", "")
-  expect complaint("Cavity", "Cavity sd{joint}50m")
+  expect complaint(sample.replace("Cavity", "Cavity sd{joint}50m"))
     == "6: sd needs an = before its value, as in sd=2m"
-  expect complaint("Cavity", "Cavity Mu{joint}5")
+  expect complaint(sample.replace("Cavity", "Cavity Mu{joint}5"))
     == "6: mu needs an = before its value, as in mu=10"
-  expect complaint("Cavity", "Cavity conductivity{joint}0.025")
+  expect complaint(sample.replace("Cavity", "Cavity conductivity{joint}0.025"))
     .starts_with("6: an air gap can't have a conductivity.")
 }
 
 test "a gap's value isn't lost behind a no-break space, a symbol or a misspelled key" {
   name = each("Cavity sd\u{a0}900m", "Cavity μ 9000", "Cavity ds 900m")
-  expect complaint("Cavity", name) != "nothing"
+  expect complaint(sample.replace("Cavity", name)) != "nothing"
 }
 
 test "a gap's name can't hide a value, whatever sets its key apart" (c: Char) {
@@ -123,7 +125,7 @@ test "a gap's name can't hide a value, whatever sets its key apart" (c: Char) {
     ("Conductivity", "6: an air gap can't have a conductivity."),
     ("λ", "6: an air gap can't have a conductivity."),
   ] {
-    expect complaint("Cavity", "Cavity{c}{key}{c}5").starts_with(explanation)
+    expect complaint(sample.replace("Cavity", "Cavity{c}{key}{c}5")).starts_with(explanation)
   }
 }
 
@@ -133,73 +135,80 @@ test "a gap never gets air's vapor resistance in place of an sd, however its key
 ) {
   spelling = key.map(letter => "{Char(letter)}").join("")
   length = "{meters}{each("", ".5")}{each("m", " m")}"
-  expect complaint("Cavity", "Cavity {spelling} {length}") != "nothing"
+  expect complaint(sample.replace("Cavity", "Cavity {spelling} {length}")) != "nothing"
 }
 
 test "a gap's name may have a length in meters once its vapor resistance is given" {
-  expect complaint("Cavity", "Cavity 0.05m").starts_with("6: the length in this gap's name")
-  expect complaint("Cavity", each("Cavity 0.05m mu=1", "Cavity 0.05m sd=1m", "Cavity 50mm"))
-    == "nothing"
+  expect complaint(sample.replace("Cavity", "Cavity 0.05m"))
+    .starts_with("6: the length in this gap's name")
+  expect complaint(
+    sample.replace("Cavity", each("Cavity 0.05m mu=1", "Cavity 0.05m sd=1m", "Cavity 50mm"))
+  ) == "nothing"
 }
 
 test "a name may have numbers and such words in it" {
-  expect complaint("Cavity", each("Cavity 2", "Mullion 50", "Low conductivity cavity", "Gap SD"))
-    == "nothing"
-  expect complaint("Brick", "Membrane SD 5") == "nothing"
+  expect complaint(
+    sample.replace("Cavity", each("Cavity 2", "Mullion 50", "Low conductivity cavity", "Gap SD"))
+  ) == "nothing"
+  expect complaint(sample.replace("Brick", "Membrane SD 5")) == "nothing"
 }
 
 test "leaving out any value, or any letter of its key, rejects the wall" {
   values = sample.words().filter(word => word.has('='))
   expect values.size == 14
   for value in values {
-    expect complaint(value, "") != "nothing"
+    expect complaint(sample.replace(value, "")) != "nothing"
     for at in 0..=value.find_or_end('=') {
-      expect complaint(value, "{value[..at]}{value[at + 1..]}") != "nothing"
+      expect complaint(sample.replace(value, "{value[..at]}{value[at + 1..]}")) != "nothing"
     }
   }
 }
 
 test "mistakes in a layer" {
-  expect complaint("resistance=0.18", "")
+  expect complaint(sample.replace("resistance=0.18", ""))
     == "6: an air gap needs its own thermal resistance, as in resistance=0.18"
-  expect complaint("resistance=0.18", "resistance=0") == "6: resistance must be above 0"
-  expect complaint("conductivity=0.04", "")
+  expect complaint(sample.replace("resistance=0.18", "resistance=0"))
+    == "6: resistance must be above 0"
+  expect complaint(sample.replace("conductivity=0.04", ""))
     == "5: a solid needs a conductivity, as in conductivity=0.04"
-  expect complaint("conductivity=0.04", "conductivity=0") == "5: conductivity must be above 0"
-  expect complaint("conductivity=0.04", "resistance=2.5")
+  expect complaint(sample.replace("conductivity=0.04", "conductivity=0"))
+    == "5: conductivity must be above 0"
+  expect complaint(sample.replace("conductivity=0.04", "resistance=2.5"))
     == "5: a solid takes a conductivity, and only a gap takes a resistance"
-  expect complaint("mu=1.5", "") == "5: a solid needs a vapor resistance, as in mu=10 or sd=2m"
-  expect complaint("mu=1.5", "mu=1.5 sd=1m") == "5: give mu or sd, but not both"
-  expect complaint("thickness=50mm resistance=0.18", "")
+  expect complaint(sample.replace("mu=1.5", ""))
+    == "5: a solid needs a vapor resistance, as in mu=10 or sd=2m"
+  expect complaint(sample.replace("mu=1.5", "mu=1.5 sd=1m")) == "5: give mu or sd, but not both"
+  expect complaint(sample.replace("thickness=50mm resistance=0.18", ""))
     == "6: an air gap needs its own thermal resistance, as in resistance=0.18"
-  expect complaint("Cavity", "") == "6: a gap needs a name before its values"
+  expect complaint(sample.replace("Cavity", "")) == "6: a gap needs a name before its values"
 }
 
 test "mistakes in the air" {
-  expect complaint("50%", each("-1%", "100.1%")) == "3: humidity must be from 0% to 100%"
-  expect complaint("=0.13", "=-0.13") == "3: surface-resistance can't be negative"
-  expect complaint("outdoor", "indoor") == "4: there's already an indoor line"
-  expect complaint("indoor", "#") == "there's no indoor line"
-  expect complaint("outdoor", "#") == "there's no outdoor line"
+  expect complaint(sample.replace("50%", each("-1%", "100.1%")))
+    == "3: humidity must be from 0% to 100%"
+  expect complaint(sample.replace("=0.13", "=-0.13")) == "3: surface-resistance can't be negative"
+  expect complaint(sample.replace("outdoor", "indoor")) == "4: there's already an indoor line"
+  expect complaint(sample.replace("indoor", "#")) == "there's no indoor line"
+  expect complaint(sample.replace("outdoor", "#")) == "there's no outdoor line"
 }
 
 test "mistakes in the table" {
-  expect complaint("-5 401", "-5")
+  expect complaint(sample.replace("-5 401", "-5"))
     == "9: expected a temperature and a pressure, as in saturation 20 2337"
-  expect complaint("-5 401", "-5 0") == "9: a saturation pressure must be above 0"
-  expect complaint("2337", "0").starts_with("8: saturation pressures are in Pa")
-  expect complaint("2337", "2.337")
+  expect complaint(sample.replace("-5 401", "-5 0")) == "9: a saturation pressure must be above 0"
+  expect complaint(sample.replace("2337", "0")).starts_with("8: saturation pressures are in Pa")
+  expect complaint(sample.replace("2337", "2.337"))
     == "8: saturation pressures are in Pa, and 2.337 is too low for 20 °C; "
       + "water has 611 Pa at 0 °C, so check that the table isn't in hPa or kPa"
-  expect complaint("-5 401", "-300 1") == "9: -300 °C is below absolute zero"
-  expect complaint("-5 401", "20 401") == "the saturation table gives 20 °C twice"
-  expect complaint("2337", "233")
+  expect complaint(sample.replace("-5 401", "-300 1")) == "9: -300 °C is below absolute zero"
+  expect complaint(sample.replace("-5 401", "20 401")) == "the saturation table gives 20 °C twice"
+  expect complaint(sample.replace("2337", "233"))
     == "saturation pressure rises with temperature, but the table's falls from -5 °C to 20 °C"
-  expect complaint("saturation 20", "#").starts_with("the table needs at least two")
+  expect complaint(sample.replace("saturation 20", "#")).starts_with("the table needs at least two")
 }
 
 test "mistakes in the file as a whole" {
-  expect complaint("gap", "air")
+  expect complaint(sample.replace("gap", "air"))
     == `6: a line begins with indoor, outdoor, material, solid, gap, saturation, season or limit, `
       + `not "air"`
   expect parse(sample.replace("solid", "#").replace("gap", "#")) fails InvalidWall {
@@ -217,8 +226,6 @@ const year_lines = """
   """
 
 const year_sample = "{sample}\n{year_lines}"
-
-fn year_complaint(part: Str, replacement: Str) -> Text { complaint(part, replacement, year_sample) }
 
 test "seasons are read in order, with the limit" {
   expect parse(year_sample) == Wall {
@@ -242,55 +249,61 @@ test "seasons are read in order, with the limit" {
 }
 
 test "a wall may have seasons without a limit, or a limit without seasons" {
-  expect year_complaint(each("limit", "season"), "#") == "nothing"
+  expect complaint(year_sample.replace(each("limit", "season"), "#")) == "nothing"
 }
 
 test "leaving out any value of a season or the limit, or any letter of its key, rejects the wall" {
   values = year_lines.words().filter(word => word.has('='))
   expect values.size == 11
   for value in values {
-    expect year_complaint(value, "") != "nothing"
+    expect complaint(year_sample.replace(value, "")) != "nothing"
     for at in 0..=value.find_or_end('=') {
-      expect year_complaint(value, "{value[..at]}{value[at + 1..]}") != "nothing"
+      expect complaint(year_sample.replace(value, "{value[..at]}{value[at + 1..]}")) != "nothing"
     }
   }
 }
 
 test "days are whole, above 0, and make up a year" {
   rule = "the seasons' days must be whole, above 0, and total 365 or 366"
-  expect year_complaint("days=100", each("days=101", "days=100.0")) == "nothing"
-  expect year_complaint("days=100", each("days=0", "days=-1", "days=100.5")) == "10: {rule}"
-  expect year_complaint("days=100", "days=99") == "{rule}, but they total 364"
-  expect year_complaint("days=100", "days=102") == "{rule}, but they total 367"
-  expect year_complaint("days=100", "days=9000000000") == "{rule}, but they total 9000000265"
+  expect complaint(year_sample.replace("days=100", each("days=101", "days=100.0"))) == "nothing"
+  expect complaint(year_sample.replace("days=100", each("days=0", "days=-1", "days=100.5")))
+    == "10: {rule}"
+  expect complaint(year_sample.replace("days=100", "days=99")) == "{rule}, but they total 364"
+  expect complaint(year_sample.replace("days=100", "days=102")) == "{rule}, but they total 367"
+  expect complaint(year_sample.replace("days=100", "days=9000000000"))
+    == "{rule}, but they total 9000000265"
 }
 
 test "the table has to cover each season's airs" {
   table_range = "the saturation table runs from -5 °C to 20 °C, but it has to cover the"
-  expect year_complaint(each("=18 ", "=12 "), each("=20 ", "=-5 ")) == "nothing"
-  expect year_complaint("indoor=18", "indoor=20.1") == "{table_range} indoor air at 20.1 °C in Rest"
-  expect year_complaint("outdoor=-4", "outdoor=-6")
+  expect complaint(year_sample.replace(each("=18 ", "=12 "), each("=20 ", "=-5 "))) == "nothing"
+  expect complaint(year_sample.replace("indoor=18", "indoor=20.1"))
+    == "{table_range} indoor air at 20.1 °C in Rest"
+  expect complaint(year_sample.replace("outdoor=-4", "outdoor=-6"))
     == "{table_range} outdoor air at -6 °C in Early winter"
 }
 
 test "mistakes in a season" {
-  expect year_complaint("Rest", "") == "11: a season needs a name before its values"
-  expect year_complaint("45%", "101%") == "10: indoor-humidity must be from 0% to 100%"
-  expect year_complaint("85%", "-1%") == "10: outdoor-humidity must be from 0% to 100%"
-  expect year_complaint("85%", "0.85")
+  expect complaint(year_sample.replace("Rest", "")) == "11: a season needs a name before its values"
+  expect complaint(year_sample.replace("45%", "101%"))
+    == "10: indoor-humidity must be from 0% to 100%"
+  expect complaint(year_sample.replace("85%", "-1%"))
+    == "10: outdoor-humidity must be from 0% to 100%"
+  expect complaint(year_sample.replace("85%", "0.85"))
     == "10: outdoor-humidity needs its unit, as in outdoor-humidity=80%"
 }
 
 test "mistakes in the limit" {
-  expect year_complaint("172.8g", "0g") == "nothing"
-  expect year_complaint("172.8g", "-1g") == "12: water can't be negative"
-  expect year_complaint("172.8g", "0.5") == "12: water needs its unit, as in water=500g"
-  expect year_complaint("172.8g", "0.5kg").starts_with(`12: "0.5k" isn't a number`)
-  expect year_complaint("172.8g", "1g\nlimit water=1g") == "13: there's already a limit line"
+  expect complaint(year_sample.replace("172.8g", "0g")) == "nothing"
+  expect complaint(year_sample.replace("172.8g", "-1g")) == "12: water can't be negative"
+  expect complaint(year_sample.replace("172.8g", "0.5"))
+    == "12: water needs its unit, as in water=500g"
+  expect complaint(year_sample.replace("172.8g", "0.5kg")).starts_with(`12: "0.5k" isn't a number`)
+  expect complaint(year_sample.replace("172.8g", "1g\nlimit water=1g"))
+    == "13: there's already a limit line"
 }
 
-// Returns what's wrong with the sample once these lines are put above it.
-fn complaint_about(lines: Str) -> Text { complaint("# A comment", "{lines}\n#") }
+fn above_sample(lines: Str) -> Text { "{lines}\n{sample}" }
 
 test "a material that isn't used changes nothing, wherever it is" {
   values = each(
@@ -304,37 +317,39 @@ test "a material that isn't used changes nothing, wherever it is" {
 }
 
 test "a material has a name of one word, and at least one value" {
-  expect complaint_about(each("material", "material mu=1"))
+  expect complaint(above_sample(each("material", "material mu=1")))
     == "1: a material needs a name before its values"
-  expect complaint_about(each("material rock wool mu=1", "material wool mu 1 thickness=5mm"))
-    == "1: a material's name is one word, and each value after it needs an ="
-  expect complaint_about("material wool  # mu=1")
+  expect complaint(
+    above_sample(each("material rock wool mu=1", "material wool mu 1 thickness=5mm"))
+  ) == "1: a material's name is one word, and each value after it needs an ="
+  expect complaint(above_sample("material wool  # mu=1"))
     == "1: a material needs at least one value, as in mu=10"
 }
 
 test "a material's values are checked, even if it isn't used" {
   for field in [Field.thickness, :conductivity, :resistance, :mu, :sd] {
     for number in ["0", "-1"] {
-      expect complaint_about("material foam {field.key}={number}{field.unit}")
+      expect complaint(above_sample("material foam {field.key}={number}{field.unit}"))
         == "1: {field.key} must be above 0"
     }
   }
 
-  expect complaint_about("material foam mu=1 sd=1m") == "1: give mu or sd, but not both"
-  expect complaint_about("material foam mu=1 mu=1") == "1: mu is given twice"
-  expect complaint_about("material foam sd=1") == "1: sd needs its unit, as in sd=2m"
-  expect complaint_about("material foam mu=1,5").starts_with(`1: "1,5" isn't a number`)
+  expect complaint(above_sample("material foam mu=1 sd=1m")) == "1: give mu or sd, but not both"
+  expect complaint(above_sample("material foam mu=1 mu=1")) == "1: mu is given twice"
+  expect complaint(above_sample("material foam sd=1")) == "1: sd needs its unit, as in sd=2m"
+  expect complaint(above_sample("material foam mu=1,5")).starts_with(`1: "1,5" isn't a number`)
 }
 
 test "a material can't name another" {
-  expect complaint_about("material wool mu=1\nmaterial batt thickness=5mm material=wool")
+  expect complaint(above_sample("material wool mu=1\nmaterial batt thickness=5mm material=wool"))
     == `2: "material" isn't known here; use thickness, conductivity, resistance, mu, sd`
 }
 
 test "a material can't be defined twice, but capitals make another name" {
-  expect complaint_about("material wool mu=1\nmaterial wool {each("mu=1", "thickness=5mm")}")
-    == `2: there's already a material named "wool"`
-  expect complaint_about("material wool mu=1\nmaterial Wool mu=1") == "nothing"
+  expect complaint(
+    above_sample("material wool mu=1\nmaterial wool {each("mu=1", "thickness=5mm")}")
+  ) == `2: there's already a material named "wool"`
+  expect complaint(above_sample("material wool mu=1\nmaterial Wool mu=1")) == "nothing"
 }
 
 const materials = """
@@ -348,8 +363,6 @@ const materials = """
 fn with_materials(lines: Str) -> Text { "{materials}\n{sample}\n{lines}" }
 
 fn added_layers(lines: Str) -> List<Layer> { copy parse(with_materials(lines)).layers[3..] }
-
-fn layer_complaint(lines: Str) -> Text { complaint("LAYERS", lines, with_materials("LAYERS")) }
 
 test "a layer takes the values that it doesn't give, and the name if it has none" {
   expect added_layers("""
@@ -368,7 +381,7 @@ test "a layer's mu or sd replaces either, and a material's sd stands whatever th
   line = "solid material={each("gypsum", "foil")}"
   expect added_layers("{line} mu=3")[0].vapor == :factor(3)
   expect added_layers("{line} sd=3m")[0].vapor == :stated(3)
-  expect layer_complaint("{line} mu=3 sd=3m") == "14: give mu or sd, but not both"
+  expect complaint(with_materials("{line} mu=3 sd=3m")) == "14: give mu or sd, but not both"
   expect added_layers("solid material=foil thickness=4mm")[0].vapor == :stated(50)
 }
 
@@ -383,37 +396,41 @@ test "what one layer replaces changes no other" {
 }
 
 test "a layer names one material, which is defined above it" {
-  expect layer_complaint("solid material=Gypsum")
+  expect complaint(with_materials("solid material=Gypsum"))
     == `14: there's no material named "Gypsum" above this line`
-  expect layer_complaint("solid A thickness=1mm conductivity=1 mu=1 material=x\nmaterial x mu=1")
-    == `14: there's no material named "x" above this line`
-  expect layer_complaint("solid material=gypsum material={each("gypsum", "wool")}")
+  expect complaint(
+    with_materials("solid A thickness=1mm conductivity=1 mu=1 material=x\nmaterial x mu=1")
+  ) == `14: there's no material named "x" above this line`
+  expect complaint(with_materials("solid material=gypsum material={each("gypsum", "wool")}"))
     == "14: material is given twice"
-  expect layer_complaint("solid material=")
+  expect complaint(with_materials("solid material="))
     == `14: expected NAME=VALUE, with no spaces, but found "material="`
-  expect layer_complaint("solid Board materal=gypsum")
+  expect complaint(with_materials("solid Board materal=gypsum"))
     == `14: "materal" isn't known here; use thickness, conductivity, resistance, mu, sd, material`
 }
 
 test "a layer that still lacks a value, or gives an impossible one, is rejected" {
-  expect layer_complaint("solid material=wool") == "14: thickness is missing, as in thickness=100mm"
-  expect layer_complaint("solid material=gypsum mu=0") == "14: mu must be above 0"
-  expect layer_complaint("material brick conductivity=0.77\nsolid thickness=1mm material=brick")
-    == "15: a solid needs a vapor resistance, as in mu=10 or sd=2m"
+  expect complaint(with_materials("solid material=wool"))
+    == "14: thickness is missing, as in thickness=100mm"
+  expect complaint(with_materials("solid material=gypsum mu=0")) == "14: mu must be above 0"
+  expect complaint(
+    with_materials("material brick conductivity=0.77\nsolid thickness=1mm material=brick")
+  ) == "15: a solid needs a vapor resistance, as in mu=10 or sd=2m"
 }
 
 test "a gap can't get a conductivity from its material, nor a solid a resistance" {
-  expect layer_complaint("gap Cavity material=gypsum {each("", "resistance=0.18", "resistance=0")}")
-    .starts_with("14: an air gap can't have a conductivity. Heat also crosses")
-  expect layer_complaint("solid thickness=1mm conductivity=1 mu=1 material=foil-faced")
+  expect complaint(
+    with_materials("gap Cavity material=gypsum {each("", "resistance=0.18", "resistance=0")}")
+  ).starts_with("14: an air gap can't have a conductivity. Heat also crosses")
+  expect complaint(with_materials("solid thickness=1mm conductivity=1 mu=1 material=foil-faced"))
     == "14: a solid takes a conductivity, and only a gap takes a resistance"
 }
 
 test "a material doesn't let a gap pass as a solid" {
-  expect layer_complaint(
-    "material air-gap conductivity=0.3 mu=1\nsolid thickness=5mm material=air-gap"
+  expect complaint(
+    with_materials("material air-gap conductivity=0.3 mu=1\nsolid thickness=5mm material=air-gap")
   ).starts_with("15: this solid is named like an air gap")
-  expect layer_complaint("solid Luft thickness=50mm material=wool conductivity=0.025")
+  expect complaint(with_materials("solid Luft thickness=50mm material=wool conductivity=0.025"))
     .starts_with("14: this solid has the conductivity and vapor resistance of still air")
 }
 
@@ -428,7 +445,7 @@ test "a material never stands in for a value that lacks its =" {
     ("solid Barrier", "mu", "4 material=foil", :mu),
     ("gap Cavity", "resistance", "0.18 thickness=25mm material=foil-faced", :resistance),
   ] {
-    expect layer_complaint("{layer} {key}{joint}{rest}")
+    expect complaint(with_materials("{layer} {key}{joint}{rest}"))
       == "14: {field.key} needs an = before its value, as in {field.sample()}"
   }
 }
@@ -441,16 +458,17 @@ test "a name may have a key and a number if the material doesn't supply that val
     "solid Over 50mm battens material=gypsum thickness=12.5mm",
     "material sd2 thickness=1mm conductivity=1 sd=2m\nsolid material=sd2",
   )
-  expect layer_complaint(line) == "nothing"
+  expect complaint(with_materials(line)) == "nothing"
 }
 
 test "a gap's material isn't taken for part of its name" {
   values = "thickness=25mm resistance=0.18"
   hidden = "{each("material", "Material")}{each(" ", ": ", "\u{a0}")}{each("wool", "foil-faced")}"
-  expect layer_complaint("gap Cavity {hidden} {values}")
+  expect complaint(with_materials("gap Cavity {hidden} {values}"))
     == "14: material needs an = before its value, as in material=wool"
-  expect layer_complaint("gap {each("No material here", "Material woolen", "By wool")} {values}")
-    == "nothing"
+  expect complaint(
+    with_materials("gap {each("No material here", "Material woolen", "By wool")} {values}")
+  ) == "nothing"
 }
 
 // A plain model of materials, which writes their values out on the layer's line.
@@ -464,22 +482,36 @@ fn written_out(own: [Text], material: [Text]) -> Text {
   "{own.join(" ")} {taken.join(" ")}"
 }
 
-// Gives the values that the bits choose. Each has the digits, so that it shows where it came from.
-fn some_values(bits: Int, digits: Int) -> List<Text> {
-  all = [
-    "thickness={digits}1mm",
-    "conductivity=0.{digits}2",
-    "resistance=0.{digits}3",
-    "mu={digits}4",
-    "sd={digits}5m",
-  ]
-  var chosen = List<Text>()
-  for i, value in all {
-    if (bits >> i) & 1 == 1 { chosen.push(value) }
+// Returns every choice among a layer's five values, from none of them to all.
+fn every_mix() -> List<List<Field>> {
+  var mixes: List<List<Field>> = [[]]
+  for field in [Field.thickness, :conductivity, :resistance, :mu, :sd] {
+    mixes.append(mixes.map(mix => mix + [field]))
   }
 
-  chosen
+  mixes
 }
+
+fn has_mu_and_sd(mix: [Field]) -> Bool { mix.has(:mu) and mix.has(:sd) }
+
+// Returns the mixes that a material may have.
+fn material_mixes() -> List<List<Field>> {
+  every_mix().filter(mix => not mix.is_empty() and not has_mu_and_sd(mix))
+}
+
+// Each value has the digits, so that it shows where it came from.
+fn values_for(mix: [Field], digits: Int) -> List<Text> {
+  mix.map(field => match field {
+    :thickness => "thickness={digits}1mm"
+    :conductivity => "conductivity=0.{digits}2"
+    :resistance => "resistance=0.{digits}3"
+    :mu => "mu={digits}4"
+    :sd => "sd={digits}5m"
+    else => panic("a layer has no other values")
+  })
+}
+
+expect every_mix().size == 32 and material_mixes().size == 23
 
 // Both reports are made from the wall alone, so equal walls get equal reports.
 test "every mix of values gives the wall, or the mistake, that writing them out does" {
@@ -487,25 +519,25 @@ test "every mix of values gives the wall, or the mistake, that writing them out 
   material_name = each("board", "cavity", "sd5")
   own_name = each("", "Own name")
   name = if own_name.is_empty() { material_name } else { own_name }
-  for material_bits in 1..0b11000 {  // The rest have both mu and sd.
-    material = some_values(material_bits, 1)
+  for material_mix in material_mixes() {
+    material = values_for(material_mix, 1)
     definition = "material {material_name} {material.join(" ")}"
-    for own_bits in 0..32 {
-      own = some_values(own_bits, 2)
+    for own_mix in every_mix() {
+      own = values_for(own_mix, 2)
       short = "{definition}\n{kind} {own_name} material={material_name} {own.join(" ")}"
       long = "\n{kind} {name} {written_out(own, material)}"
-      problem = complaint_about(long)
+      problem = complaint(above_sample(long))
 
       // Writing the values out loses the material's name, which is judged too.
       if problem == "nothing" and kind == "solid" and material_name == "cavity" {
-        expect complaint_about(short)
+        expect complaint(above_sample(short))
           .starts_with("2: this solid has a material that's named like an air gap")
         continue
       }
 
-      expect (short, complaint_about(short)) == (short, problem)
+      expect (short, complaint(above_sample(short))) == (short, problem)
       if problem == "nothing" {
-        expect parse("{short}\n{sample}") == parse("{long}\n{sample}")
+        expect parse(above_sample(short)) == parse(above_sample(long))
       }
     }
   }
@@ -518,13 +550,15 @@ test "layers that share materials are each as if written out" (seed: u64) {
     is_new = defined.is_empty() or rng.below(4) == 0
     if is_new {
       kind: Kind = if rng.below(3) == 0 { :gap } else { :solid }
-      values = some_values(thermal_bits(kind) | (0b01000 << rng.below(2)), step + 30)
+      values = values_for(thermal_fields(kind) + [vapor_fields[rng.below(2)]], step + 30)
       short.add("\nmaterial m{defined.size} {values.join(" ")}")
       defined.push((kind, values))
     } else {
       index = rng.below(defined.size)
       (kind, material) = defined[index]
-      own = some_values((rng.below(8) & thermal_bits(kind)) | (rng.below(3) << 3), step + 30)
+      var own_mix = thermal_fields(kind).filter(_ => rng.below(2) == 0)
+      if rng.below(3) > 0 { own_mix.push(vapor_fields[rng.below(2)]) }
+      own = values_for(own_mix, step + 30)
       short.add("\n{kind.name} {own.join(" ")} material=m{index}")
       long.add("\n{kind.name} m{index} {written_out(own, material)}")
     }
@@ -533,10 +567,12 @@ test "layers that share materials are each as if written out" (seed: u64) {
   expect parse(short) == parse(long)
 }
 
-// Chooses a thickness, and the conductivity or resistance that suits the kind.
-fn thermal_bits(kind: Kind) -> Int {
-  if kind is :solid { 0b011 } else { 0b101 }
+// A thickness, and the conductivity or resistance that suits the kind.
+fn thermal_fields(kind: Kind) -> List<Field> {
+  [:thickness, if kind is :solid { :conductivity } else { :resistance }]
 }
+
+const vapor_fields: List<Field> = [:mu, :sd]
 
 // Words that a name is drawn from: for a gap, its sort, its place, its size and what fills it.
 table NameWord | spelling: Str {
@@ -561,7 +597,7 @@ fn spelled(name: [NameWord], joint: Str) -> Text { name.map(word => word.spellin
 const airy_values = "thickness=50mm conductivity=0.03 mu=1"
 
 fn is_told_about_gaps(lines: Str) -> Bool {
-  layer_complaint(lines).contains(
+  complaint(with_materials(lines)).contains(
     "Heat also crosses a gap by radiation and moving air, so thickness divided by conductivity "
       + "would overstate its insulation."
   )
@@ -611,7 +647,7 @@ test "a solid that's rejected for a name is told how to stay a solid, and that w
     "{definition}\nsolid material={word}",
     "{definition}\nsolid Batt material={word}",
   )
-  message = layer_complaint(lines)
+  message = complaint(with_materials(lines))
   if message == "nothing" { return }
 
   expect message.contains("Enter it as a gap with its own thermal resistance")
@@ -632,7 +668,7 @@ test "a row is read exactly when it's below freezing or has at least 100 Pa" (
       if temperature < 0 or pressure >= 100 {
         expect parse_row([first, second]) == Row { temperature, pressure }
       } else {
-        expect complaint("20 2337", "{first} {second}")
+        expect complaint(sample.replace("20 2337", "{first} {second}"))
           .starts_with("8: saturation pressures are in Pa")
       }
     }
@@ -675,22 +711,24 @@ test "a gap with no mu or sd is rejected exactly when its name has a length in m
         "nothing"
       }
 
-      expect (name, complaint("Cavity", name).starts_with(expected)) == (name, true)
+      expect (name, complaint(sample.replace("Cavity", name)).starts_with(expected)) == (name, true)
     }
   }
 }
 
-fn length_complaint(key: Str) -> Text {
+fn length_message(key: Str) -> Text {
   "15: this layer's name has a length in {if key == "sd" { "m" } else { "mm" }}, but its "
 }
 
 test "a layer that takes its values from a material has no length in its name" (c: Char) {
   (unit, key) = each(("mm", "thickness"), ("m", "sd"))
   for (name, is_length) in names_with(unit, c) {
-    message = layer_complaint(
-      "material board thickness=15mm conductivity=1 sd=15m\nsolid {name} material=board"
+    message = complaint(
+      with_materials(
+        "material board thickness=15mm conductivity=1 sd=15m\nsolid {name} material=board"
+      )
     )
-    expected = if is_length { length_complaint(key) } else { "nothing" }
+    expected = if is_length { length_message(key) } else { "nothing" }
     expect (name, message.starts_with(expected)) == (name, true)
   }
 }
@@ -698,23 +736,25 @@ test "a layer that takes its values from a material has no length in its name" (
 // The name's length is the material's, since it makes no difference if the two agree.
 test "a length in a name is rejected exactly when the material gives that value, with two cures" {
   kind = each(Kind.solid, :gap)
-  (length, key, bits, cure) =
-    each(("11mm", "thickness", 0b00001, "thickness=3mm"), ("15m", "sd", 0b11000, "sd=3m"))
-  for material_bits in 1..0b11000 {
-    definition = "material board {some_values(material_bits, 1).join(" ")}"
-    for own_bits in 0..0b11000 {
-      values = "material=board {some_values(own_bits, 2).join(" ")}"
-      if layer_complaint("{definition}\n{kind.name} Panel {values}") != "nothing" { continue }
+  (length, key, cure) = each(("11mm", "thickness", "thickness=3mm"), ("15m", "sd", "sd=3m"))
+  forms: List<Field> = if key == "sd" { [:mu, :sd] } else { [:thickness] }
+  for material_mix in material_mixes() {
+    definition = "material board {values_for(material_mix, 1).join(" ")}"
+    for own_mix in every_mix().filter(mix => not has_mu_and_sd(mix)) {
+      values = "material=board {values_for(own_mix, 2).join(" ")}"
+      if complaint(with_materials("{definition}\n{kind.name} Panel {values}")) != "nothing" {
+        continue
+      }
 
       lines = "{definition}\n{kind.name} Panel {length} {values}"
-      message = layer_complaint(lines)
-      if own_bits & bits != 0 {
+      message = complaint(with_materials(lines))
+      if own_mix.any(field => forms.has(field)) {
         expect (lines, message) == (lines, "nothing")
-      } else if material_bits & bits != 0 {
-        expect message.starts_with(length_complaint(key))
+      } else if material_mix.any(field => forms.has(field)) {
+        expect message.starts_with(length_message(key))
         expect message.contains("give {key} on this line")
         expect message.ends_with("or take the length out of the name")
-        expect layer_complaint("{lines} {cure}") == "nothing"
+        expect complaint(with_materials("{lines} {cure}")) == "nothing"
       } else {
         expect message.starts_with("15: the length in this gap's name")
       }
@@ -737,7 +777,7 @@ test "a gap's mistakes are reported in order" {
     ("gap 2m resistance=1", "thickness is missing"),
     ("gap 2m resistance=1 thickness=1mm", "the length in this gap's name"),
   ] {
-    expect (line, layer_complaint(line).starts_with("14: {message}")) == (line, true)
+    expect (line, complaint(with_materials(line)).starts_with("14: {message}")) == (line, true)
   }
 }
 
@@ -751,6 +791,6 @@ test "a solid's mistakes are reported in order" {
     ("solid Air gap 5mm material=gypsum", "this solid is named like an air gap"),
     ("solid Board 5mm material=gypsum", "this layer's name has a length in mm"),
   ] {
-    expect (line, layer_complaint(line).starts_with("14: {message}")) == (line, true)
+    expect (line, complaint(with_materials(line)).starts_with("14: {message}")) == (line, true)
   }
 }
