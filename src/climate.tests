@@ -1,14 +1,13 @@
 import ./fraction { Figure }
-import ./samples { bare_air, season_of, solid, wall_of }
+import ./samples { bare_air, season_of, two_layer_wall }
 import ./wall { Air, Percent }
 
-// The layers resist heat alike, and vapor by 1 m and 2 m.
 fn climate_of(
   indoor: (Figure, Percent),
   outdoor: (Figure, Percent),
   surfaces: Air = bare_air(5, 5),
 ) -> Climate {
-  wall = wall_of(surfaces, surfaces, [solid(100, 0.1, 10), solid(100, 0.1, 20)])
+  wall = Wall { ..two_layer_wall(), indoor: surfaces, outdoor: surfaces }
   Climate(wall, season_of(365, indoor, outdoor))
 }
 

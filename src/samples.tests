@@ -29,3 +29,17 @@ pub fn season_of(days: Days, indoor: (Figure, Percent), outdoor: (Figure, Percen
     outdoor: Weather { temperature: outdoor.0, humidity: outdoor.1 },
   }
 }
+
+// The layers resist heat alike, and vapor by 1 m and 2 m. No season has the wall's own airs.
+pub fn two_layer_wall(seasons: [Season] = []) -> Wall {
+  wall = wall_of(bare_air(5, 5), bare_air(5, 5), [solid(100, 0.1, 10), solid(100, 0.1, 20)])
+  Wall { ..wall, seasons: copy seasons }
+}
+
+// In the two-layer wall, the line falls by 480 Pa/m to the joint and by 360 Pa/m after it, so the
+// joint gains 2.0736 g/m² a day.
+pub fn winter(days: Days) -> Season { season_of(days, (20, 70), (0, 80)) }
+
+// That wall's joint, if it's wet, is 120 Pa above both airs. It loses by 120 Pa/m and 60 Pa/m,
+// which is 3.1104 g/m² a day.
+pub fn spring(days: Days) -> Season { season_of(days, (10, 90), (10, 90)) }

@@ -1,22 +1,15 @@
-import ./samples { bare_air, season_of, solid, wall_of }
+import ./samples { season_of, spring, two_layer_wall, winter }
 import ./wall { Days, Season }
 
-// The layers resist heat alike, and vapor by 1 m and 2 m. Returns the total, and then the water
-// inside the first layer, at the joint and inside the second.
+// Returns the total, and then the water inside the first layer, at the joint and inside the second.
 fn held_after(seasons: [Season]) -> Text {
-  wall = wall_of(bare_air(5, 5), bare_air(5, 5), [solid(100, 0.1, 10), solid(100, 0.1, 20)])
+  wall = two_layer_wall()
   var water = Water.dry(Fraction(3))
   for season in seasons { water = water.after(Climate(wall, season)) }
   sites: List<Site> = [:inside(0), :joint(0), :inside(1)]
   amounts = sites.map(site => water.at(site, climate.faces(wall)).to_fixed(3))
   "{water.total().to_fixed(3)} = {amounts.join(" + ")}"
 }
-
-// The line falls by 480 Pa/m to the joint, and by 360 Pa/m after it.
-fn winter(days: Days) -> Season { season_of(days, (20, 70), (0, 80)) }
-
-// A wet joint is 120 Pa above both airs, so it loses by 120 Pa/m and 60 Pa/m.
-fn spring(days: Days) -> Season { season_of(days, (10, 90), (10, 90)) }
 
 // The line falls by 720, 450 and 270 Pa/m, and bends at 1 m and at 1 2/3 m, which is at 0 °C.
 fn frost(days: Days) -> Season { season_of(days, (20, 67.5), (-10, 80)) }

@@ -1,13 +1,8 @@
-import ./samples { bare_air, season_of, solid, wall_of }
-import ./wall { Days, Season }
-
-// The joint gains 2.0736 g/m² on a day of winter, and loses 3.1104 on one of spring.
-fn winter(days: Days) -> Season { season_of(days, (20, 70), (0, 80)) }
-fn spring(days: Days) -> Season { season_of(days, (10, 90), (10, 90)) }
+import ./samples { season_of, spring, two_layer_wall, winter }
+import ./wall { Season }
 
 fn year_of(seasons: [Season], limit: NonNegative = 1000) -> Year {
-  wall = wall_of(bare_air(5, 5), bare_air(5, 5), [solid(100, 0.1, 10), solid(100, 0.1, 20)])
-  Year(Wall { ..wall, seasons: copy seasons }, limit)
+  Year(two_layer_wall(seasons), limit)
 }
 
 fn Year.totals(self) -> List<Text> { @ends.map(end => end.total.to_fixed(3)) }

@@ -1,10 +1,9 @@
-import ./samples { bare_air, season_of, solid, wall_of }
+import ./samples { bare_air, season_of, two_layer_wall }
 import ./wall { Season }
 
 // The table has a row every 10 °C, and the wall's own airs lie between its two warmest.
 fn report_for(seasons: [Season]) -> List<Text> {
-  layers = [solid(100, 0.1, 10), solid(100, 0.1, 20)]
-  wall = Wall { ..wall_of(bare_air(20, 50), bare_air(10, 50), layers), seasons: copy seasons }
+  wall = Wall { ..two_layer_wall(seasons), indoor: bare_air(20, 50), outdoor: bare_air(10, 50) }
   write(wall, Year(wall, 1000)).lines().map(line => Text(line))
 }
 
