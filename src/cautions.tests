@@ -1,11 +1,9 @@
 import ./fraction { Positive }
-import ./samples { bare_air, solid, table_of }
+import ./samples { air_of, solid, table_of, wall_of }
 
 fn table_caution(indoor: Figure, outdoor: Figure) -> Text? {
   about_table(Wall {
-    indoor: bare_air(indoor, 50),
-    outdoor: bare_air(outdoor, 50),
-    layers: [solid(100, 1, 1)],
+    ..wall_of(air_of(indoor, 50), air_of(outdoor, 50), [solid(100, 1, 1)]),
     saturation: table_of([(-20, 103), (0, 611), (5, 872), (10, 1227), (20, 2337)]),
   })
 }
@@ -32,11 +30,8 @@ test "a gap is doubted from exactly its thickness over 0.028" {
 }
 
 test "rows are doubted as soon as they're over 5 °C apart, even if both airs are between them" {
-  air = bare_air(2, 50)
   wall = Wall {
-    indoor: air,
-    outdoor: air,
-    layers: [solid(100, 1, 1)],
+    ..wall_of(air_of(2, 50), air_of(2, 50), [solid(100, 1, 1)]),
     saturation: table_of([(0, 611), (5, 872)]),
   }
 

@@ -1,8 +1,8 @@
-import ./samples { bare_air, solid, wall_of }
+import ./samples { air_of, solid, wall_of }
 import ./wall { Layer, Percent }
 
 fn survey_of(humidity: Percent, layers: [Layer]) -> Survey {
-  Survey(wall_of(bare_air(20, humidity), bare_air(-10, 80), layers))
+  Survey(wall_of(air_of(20, humidity), air_of(-10, 80), layers))
 }
 
 fn cells(strip: Str) -> Text { strip[9..strip.size - 2] }

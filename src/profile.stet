@@ -57,13 +57,13 @@ fn vapor_pressure(air: Air, table: saturation.Table) -> Fraction? {
 // Heat crosses the inner surface, each layer and then the outer surface.
 pub fn thermal_resistances(wall: Wall) -> List<Fraction> {
   claim result.size == wall.layers.size + 2
-  claim result[0].exact() == exactly(wall.indoor.surface_resistance)
+  claim result[0].exact() == exactly(wall.surfaces.inner)
   claim every i, layer in wall.layers { result[i + 1] == layer.thermal_resistance() }
-  claim result[result.size - 1].exact() == exactly(wall.outdoor.surface_resistance)
+  claim result[result.size - 1].exact() == exactly(wall.surfaces.outer)
 
-  var resistances: List<Fraction> = [Fraction.from_figure(wall.indoor.surface_resistance)]
+  var resistances: List<Fraction> = [Fraction.from_figure(wall.surfaces.inner)]
   for layer in wall.layers { resistances.push(layer.thermal_resistance()) }
-  resistances.push(Fraction.from_figure(wall.outdoor.surface_resistance))
+  resistances.push(Fraction.from_figure(wall.surfaces.outer))
   resistances
 }
 

@@ -1,5 +1,5 @@
-import ./samples { bare_air, solid, wall_of }
-import ./wall { Layer }
+import ./samples { air_of, solid, wall_of }
+import ./wall { Layer, SurfaceResistances }
 
 fn faces(ramp: Ramp) -> Text {
   "{ramp.at(Fraction(0)).to_fixed(1)} to {ramp.at(Fraction(1)).to_fixed(1)}"
@@ -11,9 +11,10 @@ test "a wall that was worked out by hand" {
   gap = Layer { name: "Cavity", thickness: 50, thermal: :gap(0.2), vapor: :factor(1) }
   profile = Profile(
     wall_of(
-      Air { temperature: 20, humidity: 50, surface_resistance: 0.1 },
-      Air { temperature: -10, humidity: 80, surface_resistance: 0.075 },
+      air_of(20, 50),
+      air_of(-10, 80),
       [solid(100, 0.04, 1.5), gap, solid(100, 0.8, 10)],
+      SurfaceResistances { inner: 0.1, outer: 0.075 },
     )
   )
 
@@ -27,11 +28,11 @@ test "a wall that was worked out by hand" {
 
 test "the table has to reach the air on both sides" {
   layers = [solid(100, 0.04, 1)]
-  expect Profile(wall_of(bare_air(20.1, 50), bare_air(0, 80), layers)) fails BeyondTable {
+  expect Profile(wall_of(air_of(20.1, 50), air_of(0, 80), layers)) fails BeyondTable {
     side: :indoor,
   }
 
-  expect Profile(wall_of(bare_air(20, 50), bare_air(-11, 80), layers)) fails BeyondTable {
+  expect Profile(wall_of(air_of(20, 50), air_of(-11, 80), layers)) fails BeyondTable {
     side: :outdoor,
   }
 }

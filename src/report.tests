@@ -1,5 +1,5 @@
-import ./samples { bare_air, solid, wall_of }
-import ./wall { Air, Layer, Percent }
+import ./samples { air_of, solid, wall_of }
+import ./wall { Air, Layer, Percent, SurfaceResistances }
 
 fn zone_lines(indoor: Air, outdoor: Air, layers: [Layer]) -> List<Text> {
   text = verdict(Survey(wall_of(indoor, outdoor, layers)))
@@ -8,7 +8,7 @@ fn zone_lines(indoor: Air, outdoor: Air, layers: [Layer]) -> List<Text> {
 
 test "each zone says which faces of its layer it reaches" {
   layers = [solid(150, 0.1, 5), solid(50, 0.1, 5), solid(100, 0.1, 5)]
-  expect zone_lines(bare_air(20, 70), bare_air(-10, 80), layers) == [
+  expect zone_lines(air_of(20, 70), air_of(-10, 80), layers) == [
     "1. Solid: from 100.00 to 150.00 mm, reaching its outer face",
     "2. Solid: from 150.00 to 200.00 mm, all through the layer",
     "3. Solid: from 200.00 to 266.67 mm, reaching its inner face",
@@ -16,13 +16,13 @@ test "each zone says which faces of its layer it reaches" {
 }
 
 test "a touch is reported at one depth" {
-  expect zone_lines(bare_air(20, 55), bare_air(-10, 80), [solid(300, 0.1, 5)])
+  expect zone_lines(air_of(20, 55), air_of(-10, 80), [solid(300, 0.1, 5)])
     == ["1. Solid: at 200.00 mm, inside the layer"]
 }
 
 test "a layer's name can't control the terminal" {
   layer = Layer { ..solid(300, 0.1, 5), name: "a\u{1b}[2J" }
-  expect not write(Survey(wall_of(bare_air(20, 70), bare_air(-10, 80), [layer]))).contains("\u{1b}")
+  expect not write(Survey(wall_of(air_of(20, 70), air_of(-10, 80), [layer]))).contains("\u{1b}")
 }
 
 // Returns each line with single spaces between its words.
@@ -30,20 +30,19 @@ fn squeezed(text: Str) -> List<Text> { text.lines().map(line => line.words().lis
 
 test "the layer table gives each resistance and the totals" {
   gap = Layer { name: "Cavity", thickness: 50, thermal: :gap(0.18), vapor: :factor(1) }
-  indoor = Air { temperature: 20, humidity: 50, surface_resistance: 0.13 }
-  outdoor = Air { temperature: 0, humidity: 80, surface_resistance: 0.04 }
-  expect squeezed(layer_table(Survey(wall_of(indoor, outdoor, [solid(100, 0.04, 2), gap]))))[2..]
-    == [
-      "Inner surface 0.130",
-      "1. Solid solid 100.00 2.500 0.200",
-      "2. Cavity gap 50.00 0.180 0.050",
-      "Outer surface 0.040",
-      "Total 150.00 2.850 0.250",
-    ]
+  surfaces = SurfaceResistances { inner: 0.13, outer: 0.04 }
+  wall = wall_of(air_of(20, 50), air_of(0, 80), [solid(100, 0.04, 2), gap], surfaces)
+  expect squeezed(layer_table(Survey(wall)))[2..] == [
+    "Inner surface 0.130",
+    "1. Solid solid 100.00 2.500 0.200",
+    "2. Cavity gap 50.00 0.180 0.050",
+    "Outer surface 0.040",
+    "Total 150.00 2.850 0.250",
+  ]
 }
 
 fn profile_lines(humidity: Percent) -> List<Text> {
-  squeezed(profile_table(Survey(wall_of(bare_air(20, humidity), bare_air(-10, 80), [
+  squeezed(profile_table(Survey(wall_of(air_of(20, humidity), air_of(-10, 80), [
     solid(300, 0.1, 5),
   ]))))
 }

@@ -1,6 +1,6 @@
 // Tests how a file's seasons and its limit are read.
 import ./sample_file { complaint, sample }
-import ./wall { Season, Wall, Weather }
+import ./wall { Air, Season, Wall }
 import ./wall_file { parse }
 
 const year_lines = """
@@ -18,14 +18,14 @@ test "seasons are read in order, with the limit" {
       Season {
         name: "Early winter",
         days: 100,
-        indoor: Weather { temperature: 19.5, humidity: 45 },
-        outdoor: Weather { temperature: -4, humidity: 85 },
+        indoor: Air { temperature: 19.5, humidity: 45 },
+        outdoor: Air { temperature: -4, humidity: 85 },
       },
       Season {
         name: "Rest",
         days: 265,
-        indoor: Weather { temperature: 18, humidity: 55 },
-        outdoor: Weather { temperature: 12, humidity: 70 },
+        indoor: Air { temperature: 18, humidity: 55 },
+        outdoor: Air { temperature: 12, humidity: 70 },
       },
     ],
     water_limit: 172.8,

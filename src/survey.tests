@@ -1,6 +1,6 @@
 import ./fraction { Figure }
-import ./samples { bare_air, solid, wall_of }
-import ./wall { Air, Layer, Percent }
+import ./samples { air_of, solid, wall_of }
+import ./wall { Layer, SurfaceResistances }
 
 fn zone_depths(survey: Survey) -> List<Text> {
   survey.layers.flat_map(layer => layer.zones.map(zone => {
@@ -9,7 +9,7 @@ fn zone_depths(survey: Survey) -> List<Text> {
 }
 
 test "cutting a layer in two doesn't move its zone" {
-  (indoor, outdoor) = (bare_air(20, 70), bare_air(-10, 80))
+  (indoor, outdoor) = (air_of(20, 70), air_of(-10, 80))
   uncut = Survey(wall_of(indoor, outdoor, [solid(300, 0.3, 5)]))
   cut = Survey(wall_of(indoor, outdoor, [solid(130, 0.3, 5), solid(170, 0.3, 5)]))
   expect zone_depths(uncut) == ["100.0 to 266.7"]
@@ -17,14 +17,14 @@ test "cutting a layer in two doesn't move its zone" {
 }
 
 test "a vapor barrier keeps a wall dry on its warm side, but not on its cold side" {
-  (indoor, outdoor) = (bare_air(20, 70), bare_air(-10, 80))
+  (indoor, outdoor) = (air_of(20, 70), air_of(-10, 80))
   (barrier, wool) = (solid(0.2, 0.3, 100_000), solid(200, 0.04, 1))
   expect not Survey(wall_of(indoor, outdoor, [barrier, wool])).has_condensation()
   expect Survey(wall_of(indoor, outdoor, [wool, barrier])).has_condensation()
 }
 
 test "the most humid place may be inside a layer" {
-  survey = Survey(wall_of(bare_air(20, 70), bare_air(-10, 80), [solid(300, 0.1, 5)]))
+  survey = Survey(wall_of(air_of(20, 70), air_of(-10, 80), [solid(300, 0.1, 5)]))
   (layer, table) = (survey.layers[0], survey.wall.saturation)
   place = layer.most_humid_place(table) else panic("both faces are drier")
   expect layer.depth.at(place).to_fixed(1) == "200.0"
@@ -42,9 +42,10 @@ test "the zones and the most humid place agree with readings across each layer" 
 ) {
   survey = Survey(
     wall_of(
-      Air { temperature: Figure(indoor.0), humidity: Figure(indoor.1), surface_resistance: 0.13 },
-      Air { temperature: Figure(outdoor.0), humidity: Figure(outdoor.1), surface_resistance: 0.04 },
+      air_of(Figure(indoor.0), Figure(indoor.1)),
+      air_of(Figure(outdoor.0), Figure(outdoor.1)),
       layers,
+      SurfaceResistances { inner: 0.13, outer: 0.04 },
     )
   )
   table = survey.wall.saturation

@@ -7,10 +7,12 @@ pub type Percent = Figure where 0 <= it <= 100
 
 // The air on one side of the wall.
 pub data Air {
-  temperature: Figure,              // °C
-  humidity: Percent,                // relative humidity
-  surface_resistance: NonNegative,  // m²K/W, between this air and the wall
+  temperature: Figure,  // °C
+  humidity: Percent,    // relative humidity
 }
+
+// The thermal resistance between each air and the wall, in m²K/W.
+pub data SurfaceResistances { inner: NonNegative, outer: NonNegative }
 
 pub type Kind = solid | gap
 
@@ -32,32 +34,27 @@ pub data Layer {
 
 pub type Days = Int where it > 0
 
-// The air on one side of the wall during a season.
-pub data Weather { temperature: Figure, humidity: Percent }
-
-pub data Season { name: Text, days: Days, indoor: Weather, outdoor: Weather }
+pub data Season { name: Text, days: Days, indoor: Air, outdoor: Air }
 
 pub data Wall {
   indoor: Air,
   outdoor: Air,
+  surfaces: SurfaceResistances,
   layers: List<Layer>,  // from indoors to outdoors
   saturation: saturation.Table,
   seasons: List<Season> = [],
   water_limit: NonNegative? = none,  // g/m²
 } where layers.size > 0
 
-// Returns the wall between this season's airs. The surface resistances stay as they are.
+// Returns the wall between this season's airs.
 pub fn Wall.in_season(self, season: Season) -> Wall {
   Wall {
-    indoor: @indoor.in_weather(season.indoor),
-    outdoor: @outdoor.in_weather(season.outdoor),
+    indoor: season.indoor,
+    outdoor: season.outdoor,
+    surfaces: @surfaces,
     layers: @layers,
     saturation: @saturation,
   }
-}
-
-fn Air.in_weather(self, weather: Weather) -> Air {
-  Air { ..self, temperature: weather.temperature, humidity: weather.humidity }
 }
 
 pub type ThermalError =

@@ -3,7 +3,7 @@ import ./fields { Field, Fields, mistake }
 import ./fraction { Figure, Positive, figure_scale, plain }
 import ./layer_lines { Materials }
 import ./saturation { Row, Table, TableError, least_pressure_from_freezing }
-import ./wall { Air, Days, Layer, NonNegative, Percent, Season, Wall, Weather }
+import ./wall { Air, Days, Layer, NonNegative, Percent, Season, SurfaceResistances, Wall }
 
 // There's no line for a mistake in the file as a whole.
 pub data InvalidWall { line: Int?, message: Text }
@@ -22,10 +22,13 @@ const other_line_endings: List<Text> = [
   "\u{2029}",
 ]
 
+// An indoor or an outdoor line.
+type AirLine { air: Air, surface_resistance: NonNegative }
+
 // What the lines so far have said.
 type Draft {
-  indoor: Air? = none,
-  outdoor: Air? = none,
+  indoor: AirLine? = none,
+  outdoor: AirLine? = none,
   materials: Materials = Map(),
   layers: List<Layer> = [],
   rows: List<Row> = [],
@@ -57,8 +60,8 @@ fn Draft.add(edit self, words: [Str]) {
   keyword = words.first() else return
   rest = words[1..]
   match keyword {
-    "indoor" if @indoor is none => @indoor = parse_air(rest)
-    "outdoor" if @outdoor is none => @outdoor = parse_air(rest)
+    "indoor" if @indoor is none => @indoor = parse_air_line(rest)
+    "outdoor" if @outdoor is none => @outdoor = parse_air_line(rest)
     "indoor" | "outdoor" => fail mistake("there's already an {keyword} line")
     "material" => layer_lines.define_material(edit @materials, rest)
     "solid" => @layers.push(layer_lines.parse_layer(:solid, rest, @materials))
@@ -84,8 +87,12 @@ fn Draft.finish(self) -> Wall {
   saturation = Table(@rows) catch e { fail mistake(explain_table(e)) }
   check_seasons(@seasons, saturation)
   Wall {
-    indoor,
-    outdoor,
+    indoor: indoor.air,
+    outdoor: outdoor.air,
+    surfaces: SurfaceResistances {
+      inner: indoor.surface_resistance,
+      outer: outdoor.surface_resistance,
+    },
     layers: @layers,
     saturation,
     seasons: @seasons,
@@ -108,17 +115,20 @@ fn check_seasons(seasons: [Season], table: Table) {
   }
 }
 
-fn parse_air(words: [Str]) -> Air {
+fn parse_air_line(words: [Str]) -> AirLine {
   given = Fields.parse(words, [:temperature, :humidity, :surface_resistance])
-  temperature = given.required(:temperature)
-  humidity = percent(given, :humidity)
+  air = given_air(given, :temperature, :humidity)
   surface_resistance = NonNegative.of(given.required(:surface_resistance))
     else fail mistake("surface-resistance can't be negative")
-  Air { temperature, humidity, surface_resistance }
+  AirLine { air, surface_resistance }
 }
 
-fn percent(given: Fields, field: Field) -> Percent {
-  Percent.of(given.required(field)) else fail mistake("{field.key} must be from 0% to 100%")
+fn given_air(given: Fields, temperature: Field, humidity: Field) -> Air {
+  Air {
+    temperature: given.required(temperature),
+    humidity: Percent.of(given.required(humidity))
+      else fail mistake("{humidity.key} must be from 0% to 100%"),
+  }
 }
 
 fn parse_row(words: [Str]) -> Row {
@@ -146,14 +156,8 @@ fn parse_season(words: [Str]) -> Season {
   Season {
     name: words[..name_end].join(" "),
     days: whole_days(given.required(:days)) else fail mistake(rule_for_days),
-    indoor: Weather {
-      temperature: given.required(:indoor),
-      humidity: percent(given, :indoor_humidity),
-    },
-    outdoor: Weather {
-      temperature: given.required(:outdoor),
-      humidity: percent(given, :outdoor_humidity),
-    },
+    indoor: given_air(given, :indoor, :indoor_humidity),
+    outdoor: given_air(given, :outdoor, :outdoor_humidity),
   }
 }
 

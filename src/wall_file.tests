@@ -4,8 +4,9 @@ import ./sample_file { complaint, is_line_break, sample }
 
 test "a wall file is read, whatever its line endings" {
   expect parse(each("", "\u{feff}") + sample.replace("\n", each("\n", "\r\n", "\r"))) == Wall {
-    indoor: Air { temperature: 20, humidity: 50, surface_resistance: 0.13 },
-    outdoor: Air { temperature: -5, humidity: 80.5, surface_resistance: 0 },
+    indoor: Air { temperature: 20, humidity: 50 },
+    outdoor: Air { temperature: -5, humidity: 80.5 },
+    surfaces: SurfaceResistances { inner: 0.13, outer: 0 },
     layers: [
       Layer { name: "Mineral wool", thickness: 100, thermal: :solid(0.04), vapor: :factor(1.5) },
       Layer { name: "Cavity", thickness: 50, thermal: :gap(0.18), vapor: :factor(1) },

@@ -1,4 +1,4 @@
-import ./samples { season_of, spring, two_layer_wall, winter }
+import ./samples { air_of, season_of, spring, two_layer_wall, winter }
 import ./wall { Days, Season }
 
 // Returns the total, and then the water inside the first layer, at the joint and inside the second.
@@ -12,7 +12,7 @@ fn held_after(seasons: [Season]) -> Text {
 }
 
 // The line falls by 720, 450 and 270 Pa/m, and bends at 1 m and at 1 2/3 m, which is at 0 °C.
-fn frost(days: Days) -> Season { season_of(days, (20, 67.5), (-10, 80)) }
+fn frost(days: Days) -> Season { season_of(days, air_of(20, 67.5), air_of(-10, 80)) }
 
 test "a dry wall stays dry in a mild season" {
   expect held_after([spring(100)]) == "0.000 = 0.000 + 0.000 + 0.000"

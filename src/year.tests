@@ -1,4 +1,4 @@
-import ./samples { season_of, spring, two_layer_wall, winter }
+import ./samples { air_of, season_of, spring, two_layer_wall, winter }
 import ./wall { Season }
 
 fn year_of(seasons: [Season], limit: NonNegative = 1000) -> Year {
@@ -35,8 +35,8 @@ test "a wall with no condensation meets a limit of 0" {
 }
 
 test "a wet surface leaves no amounts, and the first such season is named" {
-  fog = Season { ..season_of(5, (20, 50), (0, 100)), name: "Fog" }
-  steam = Season { ..season_of(5, (20, 100), (0, 50)), name: "Steam" }
+  fog = Season { ..season_of(5, air_of(20, 50), air_of(0, 100)), name: "Fog" }
+  steam = Season { ..season_of(5, air_of(20, 100), air_of(0, 50)), name: "Steam" }
   expect year_of([winter(355), fog, steam])
     == Year { ends: [], peaks: [], verdict: :surface_condensation("Fog") }
   expect year_of([steam, winter(355), fog]).verdict == :surface_condensation("Steam")

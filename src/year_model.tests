@@ -4,8 +4,8 @@
 import random
 import ./fraction { Figure, Fraction, Positive }
 import ./profile
-import ./samples { season_of, table_of }
-import ./wall { Air, Layer, NonNegative, Percent, Season, Wall, Weather }
+import ./samples { air_of, season_of, table_of }
+import ./wall { Air, Layer, NonNegative, Percent, Season, SurfaceResistances, Wall }
 import ./water { Site }
 import ./year { Verdict, Year }
 
@@ -66,7 +66,7 @@ fn pressures(wall: Wall, season: Season) -> Pressures {
   }
 }
 
-fn vapor_of(air: Weather, rows: [Knot]) -> Fraction {
+fn vapor_of(air: Air, rows: [Knot]) -> Fraction {
   look_up(rows, number(air.temperature)).times(number(air.humidity)).over(Fraction(100)).reduced()
 }
 
@@ -232,23 +232,12 @@ fn draw_wall(seed: u64) -> Wall {
     table_of([(-10, 250), (-5, 400), (0, 600), (5, 850), (10, 1200), (15, 1700), (20, 2400)])
   }
 
-  air = Air {
-    temperature: 0,
-    humidity: 50,
-    surface_resistance: pick<NonNegative>(edit rng, [0, 0.1]),
-  }
-
-  Wall {
-    indoor: air,
-    outdoor: Air { ..air, surface_resistance: 0.05 },
-    layers,
-    saturation,
-    seasons,
-  }
+  surfaces = SurfaceResistances { inner: pick<NonNegative>(edit rng, [0, 0.1]), outer: 0.05 }
+  Wall { indoor: air_of(0, 50), outdoor: air_of(0, 50), surfaces, layers, saturation, seasons }
 }
 
-fn draw_air(edit rng: random.Rng, temperatures: [Figure]) -> (Figure, Percent) {
-  (pick(edit rng, temperatures), pick<Percent>(edit rng, [40, 60, 70, 80, 85, 90, 95]))
+fn draw_air(edit rng: random.Rng, temperatures: [Figure]) -> Air {
+  air_of(pick(edit rng, temperatures), pick<Percent>(edit rng, [40, 60, 70, 80, 85, 90, 95]))
 }
 
 test "the year agrees with a plain model" (seed: u64) { expect_year_agrees(draw_wall(seed), 300) }
