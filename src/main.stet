@@ -22,9 +22,10 @@ data Options {
 
 Options is cli.Cli { file as "FILE" }
 
+// A wall passes if it's dry or, with --year, if it dries out and stays within its limit.
 table Outcome | exit_code: u8 {
-  dry         | 0
-  wet         | 1
+  wall_passes | 0
+  wall_fails  | 1
   rejected    | 2
   output_lost | 3
 }
@@ -143,8 +144,11 @@ fn main() -> u8 {
   survey = survey_file(contents) catch e { return reject(e) }
   if options.year {
     year = follow_year(survey.wall) catch e { return reject(e) }
-    print(year_report.write(survey.wall, year), if year.verdict.passes() { :dry } else { :wet })
+    print(
+      year_report.write(survey.wall, year),
+      if year.verdict.passes() { :wall_passes } else { :wall_fails },
+    )
   } else {
-    print(report.write(survey), if survey.has_condensation() { :wet } else { :dry })
+    print(report.write(survey), if survey.has_condensation() { :wall_fails } else { :wall_passes })
   }
 }
