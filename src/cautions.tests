@@ -1,11 +1,9 @@
 import ./fraction { Positive }
-import ./samples { air_of, solid, table_of, wall_of }
+import ./samples { air_of, solid, table_of }
 
 fn table_caution(indoor: Figure, outdoor: Figure) -> Text? {
-  about_table(Wall {
-    ..wall_of(air_of(indoor, 50), air_of(outdoor, 50), [solid(100, 1, 1)]),
-    saturation: table_of([(-20, 103), (0, 611), (5, 872), (10, 1227), (20, 2337)]),
-  })
+  table = table_of([(-20, 103), (0, 611), (5, 872), (10, 1227), (20, 2337)])
+  about_table(table, air_of(indoor, 50), air_of(outdoor, 50))
 }
 
 test "rows that are far apart matter only at the wall's own temperatures" {
@@ -30,12 +28,7 @@ test "a gap is doubted from exactly its thickness over 0.028" {
 }
 
 test "rows are doubted as soon as they're over 5 °C apart, even if both airs are between them" {
-  wall = Wall {
-    ..wall_of(air_of(2, 50), air_of(2, 50), [solid(100, 1, 1)]),
-    saturation: table_of([(0, 611), (5, 872)]),
-  }
-
-  expect about_table(wall) is none
-  expect about_table(Wall { ..wall, saturation: table_of([(0, 611), (5.000000001, 872)]) })
-    is not none
+  air = air_of(2, 50)
+  expect about_table(table_of([(0, 611), (5, 872)]), air, air) is none
+  expect about_table(table_of([(0, 611), (5.000000001, 872)]), air, air) is not none
 }

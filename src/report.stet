@@ -1,5 +1,4 @@
 // The report that the designer reads.
-import printf
 import unicode
 import ./cautions
 import ./charts
@@ -9,7 +8,7 @@ import ./ramp { is_in_layer }
 import ./saturation { Table }
 import ./span { Span }
 import ./survey { LayerSurvey, Reading, Survey }
-import ./wall { Air, Wall }
+import ./wall { Air }
 
 // The verdict comes last, so that it's still on the screen when the command ends.
 pub fn write(survey: Survey) -> Text {
@@ -19,7 +18,7 @@ pub fn write(survey: Survey) -> Text {
     layer_table(survey),
     profile_table(survey),
     charts.draw(survey),
-    caution_lines(survey.wall, cautions.about_table(survey.wall)) + verdict(survey),
+    cautions.for_usual_report(survey.wall) + verdict(survey),
   ].join("\n")
 }
 
@@ -39,7 +38,7 @@ fn layer_table(survey: Survey) -> Text {
 
     thickness = Fraction.from_figure(layer.thickness).to_fixed(2)
     rows.push([
-      title(wall, index),
+      wall.layer_title(index),
       kind,
       thickness,
       thermal[index + 1].to_fixed(3),
@@ -66,7 +65,7 @@ fn profile_table(survey: Survey) -> Text {
     air_row("Indoor air", survey.wall.indoor, survey.profile.indoor_vapor, table),
   ]
   for index, layer in survey.layers {
-    rows.push([title(survey.wall, index)])
+    rows.push([survey.wall.layer_title(index)])
     rows.append(layer_rows(layer, table))
   }
 
@@ -121,18 +120,6 @@ fn reading_row(label: Str, depth: Str, reading: Reading) -> List<Text> {
   ]
 }
 
-pub fn caution_lines(wall: Wall, about_table: Text?) -> Text {
-  var text = ""
-  if about_table is some(caution) { text.add("CAUTION: {caution}\n") }
-  for index, layer in wall.layers {
-    if cautions.about_layer(layer) is some(caution) {
-      text.add("CAUTION: {title(wall, index)}: {caution}\n")
-    }
-  }
-
-  text
-}
-
 fn verdict(survey: Survey) -> Text {
   claim result.starts_with(
     if survey.has_wet_place() { "CONDENSATION:" } else { "NO CONDENSATION:" }
@@ -146,7 +133,7 @@ fn verdict(survey: Survey) -> Text {
     "CONDENSATION: vapor pressure reaches saturation at these depths from the inner surface.\n"
   for index, layer in survey.layers {
     for zone in layer.zones {
-      text.add("  {title(survey.wall, index)}: {describe_zone(layer, zone)}\n")
+      text.add("  {survey.wall.layer_title(index)}: {describe_zone(layer, zone)}\n")
     }
   }
 
@@ -167,8 +154,3 @@ fn describe_zone(layer: LayerSurvey, zone: Span) -> Text {
 }
 
 fn millimeters(layer: LayerSurvey, place: Fraction) -> Text { layer.depth.at(place).to_fixed(2) }
-
-// Layers are numbered, since two may have the same name.
-pub fn title(wall: Wall, index: Int) -> Text {
-  "{index + 1}. {printf.replace_control_chars(wall.layers[index].name)}"
-}

@@ -1,4 +1,5 @@
 // What the designer says about a wall, and the resistances that follow from it.
+import printf
 import ./fraction { Figure, Fraction, Positive, exactly, whole }
 import ./saturation
 
@@ -55,6 +56,11 @@ pub fn Wall.in_season(self, season: Season) -> Wall {
     layers: @layers,
     saturation: @saturation,
   }
+}
+
+// What the reports call a layer. It's numbered, since two may have the same name.
+pub fn Wall.layer_title(self, index: Int) -> Text {
+  "{index + 1}. {printf.replace_control_chars(@layers[index].name)}"
 }
 
 pub type ThermalError =

@@ -2,7 +2,6 @@
 import printf
 import ./cautions
 import ./fraction { Fraction }
-import ./report { caution_lines, title }
 import ./wall { Wall }
 import ./water { Site }
 import ./year { Verdict, Year }
@@ -22,7 +21,7 @@ pub fn write(wall: Wall, year: Year) -> Text {
     text.add("{describe(wall, peak.site)}: up to {grams(peak.amount)}\n")
   }
 
-  text + caution_lines(wall, about_table(wall)) + verdict_line(year.verdict)
+  text + cautions.for_year_report(wall) + verdict_line(year.verdict)
 }
 
 // It's rounded up, so that a wet wall never shows 0.0.
@@ -30,17 +29,9 @@ fn grams(amount: Fraction) -> Text { "{amount.to_fixed(1, :ceiling)} g/m²" }
 
 fn describe(wall: Wall, site: Site) -> Text {
   match site {
-    :inside(layer) => "Inside {title(wall, layer)}"
-    :joint(layer) => "Between {title(wall, layer)} and {title(wall, layer + 1)}"
+    :inside(layer) => "Inside {wall.layer_title(layer)}"
+    :joint(layer) => "Between {wall.layer_title(layer)} and {wall.layer_title(layer + 1)}"
   }
-}
-
-fn about_table(wall: Wall) -> Text? {
-  for season in wall.seasons {
-    if cautions.about_table(wall.in_season(season)) is some(caution) { return caution }
-  }
-
-  none
 }
 
 fn verdict_line(verdict: Verdict) -> Text {
