@@ -32,7 +32,7 @@ pub table Clue | description: Str {
 }
 
 // Returns why this solid must really be a gap, or none if it needn't be.
-pub fn clue_to_gap(layer: Layer, material_name: Str? = none) -> Clue? {
+pub fn clue_to_gap(layer: Layer, material_name: Str?) -> Clue? {
   :solid(conductivity) = layer.thermal else return none
   if is_gap_name(layer.name) { return :by_name }
   if material_name is some(name) and is_gap_name(name) { return :by_material }

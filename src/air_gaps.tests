@@ -2,6 +2,9 @@ import ./samples { solid }
 
 fn named(name: Str) -> Layer { Layer { ..solid(50, 0.3, 2), name } }
 
+// The layer names no material.
+fn clue_to(layer: Layer) -> Clue? { clue_to_gap(layer, none) }
+
 test "a solid that's named like a gap is one" {
   name = each(
     "Air",
@@ -14,11 +17,11 @@ test "a solid that's named like a gap is one" {
     "Air–gap",
     "“Cavity”",
   )
-  expect clue_to_gap(named(name)) == :by_name
+  expect clue_to(named(name)) == :by_name
 }
 
 test "a gap's name is still one with its size in cm, in the plural or with a description" {
-  expect clue_to_gap(named(each("Air gap 5cm", "Air gaps", "Closed air gap"))) == :by_name
+  expect clue_to(named(each("Air gap 5cm", "Air gaps", "Closed air gap"))) == :by_name
 }
 
 // These come from how drawings and ISO 6946 name gaps, and not from the lists in the code.
@@ -64,17 +67,17 @@ test "a gap's name is one however it's described, and only \"air gap\" outweighs
       once_filled: Clue? = if noun == "air gap" { :by_name } else { none }
       for ending in endings {
         name = "{description} {noun} {ending}"
-        expect (name, clue_to_gap(named(name))) == (name, :by_name)
-        expect clue_to_gap(named("Wool in {name}")) == once_filled
-        expect clue_to_gap(named("{description} {noun} insulation {ending}")) == once_filled
+        expect (name, clue_to(named(name))) == (name, :by_name)
+        expect clue_to(named("Wool in {name}")) == once_filled
+        expect clue_to(named("{description} {noun} insulation {ending}")) == once_filled
       }
     }
   }
 }
 
 test "a solid isn't a gap just for being next to one" {
-  expect clue_to_gap(named(each("Layer behind the cavity", "Outer layer between gaps"))) is none
-  expect clue_to_gap(named("Inner layer behind the air space")) is none
+  expect clue_to(named(each("Layer behind the cavity", "Outer layer between gaps"))) is none
+  expect clue_to(named("Inner layer behind the air space")) is none
 }
 
 test "a name with \"air gap\" in it is a gap's, even if the layer only touches one" {
@@ -84,12 +87,12 @@ test "a name with \"air gap\" in it is a gap's, even if the layer only touches o
     "Wool in the air gap",
     "Inner layer behind the air gap",
   )
-  expect clue_to_gap(named(name)) == :by_name
+  expect clue_to(named(name)) == :by_name
 }
 
 test "\"air gap\" has to be those two words, in a row" {
   name = each("Stair gap filler", "Air gaper", "Gap air seal", "Air and gap seal", "Air 2 gap seal")
-  expect clue_to_gap(named(name)) is none
+  expect clue_to(named(name)) is none
 }
 
 test "a cavity that's said to be filled is a solid" {
@@ -100,29 +103,29 @@ test "a cavity that's said to be filled is a solid" {
     "Cavity (mineral wool)",
     "Cavity between studs, with mineral wool",
   )
-  expect clue_to_gap(named(name)) is none
+  expect clue_to(named(name)) is none
 }
 
 test "a solid may have such a word in its name" {
   name =
     each("Cavity insulation", "Air barrier", "Aircrete", "Wool in the cavity", "Layer 2", "煉瓦")
-  expect clue_to_gap(named(name)) is none
+  expect clue_to(named(name)) is none
 }
 
 test "a solid with still air's values is a gap, whatever its name" {
-  expect clue_to_gap(solid(50, each(0.022, 0.025, 0.028), 1)) == :by_values
-  expect clue_to_gap(Layer { ..solid(50, 0.025, 1), vapor: :stated(0.01) }) == :by_values
+  expect clue_to(solid(50, each(0.022, 0.025, 0.028), 1)) == :by_values
+  expect clue_to(Layer { ..solid(50, 0.025, 1), vapor: :stated(0.01) }) == :by_values
 }
 
 test "foam, wool and a real gap are left alone" {
-  expect clue_to_gap(solid(50, 0.025, 60)) is none
-  expect clue_to_gap(solid(50, 0.03, 1)) is none
-  expect clue_to_gap(Layer { ..named("Air gap"), thermal: :gap(0.18) }) is none
+  expect clue_to(solid(50, 0.025, 60)) is none
+  expect clue_to(solid(50, 0.03, 1)) is none
+  expect clue_to(Layer { ..named("Air gap"), thermal: :gap(0.18) }) is none
 }
 
 test "values that are just beyond still air's pass as a solid's" {
-  expect clue_to_gap(solid(50, each(0.021999999, 0.028000001), 1)) is none
-  expect clue_to_gap(solid(50, 0.025, 1.000000001)) is none
-  expect clue_to_gap(Layer { ..solid(50, 0.025, 1), vapor: :stated(0.05) }) == :by_values
-  expect clue_to_gap(Layer { ..solid(50, 0.025, 1), vapor: :stated(0.050000001) }) is none
+  expect clue_to(solid(50, each(0.021999999, 0.028000001), 1)) is none
+  expect clue_to(solid(50, 0.025, 1.000000001)) is none
+  expect clue_to(Layer { ..solid(50, 0.025, 1), vapor: :stated(0.05) }) == :by_values
+  expect clue_to(Layer { ..solid(50, 0.025, 1), vapor: :stated(0.050000001) }) is none
 }

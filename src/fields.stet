@@ -122,11 +122,6 @@ pub fn Fields.filled_from(self, material: Fields) -> Fields {
     result.values.get(field) == if is_own { @values.get(field) } else { material.values.get(field) }
   }
 
-  // A material never changes a number that's on the layer's line.
-  claim every field: Field {
-    if @values.has(field) { result.values.get(field) == @values.get(field) }
-  }
-
   var values = @values
   for field, figure in material.values {
     if not @gives(field) { values[field] = figure }
