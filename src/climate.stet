@@ -4,7 +4,7 @@ import ./curve { Curve }
 import ./fraction { Fraction }
 import ./point { Point }
 import ./survey { Survey }
-import ./wall { Days, Season, Wall }
+import ./wall { Days, Season, Wall, are_in_table }
 
 // The pressures are in Pa.
 pub data Climate {
@@ -16,14 +16,12 @@ pub data Climate {
 }
 
 pub fn Climate.new(wall: Wall, season: Season) -> Climate {
+  proved require are_in_table(season.indoor, season.outdoor, wall.saturation)
   claim any Survey.new(given) returned survey {
     given == wall.in_season(season) and result.condenses == survey.has_wet_place()
   }
 
-  survey = Survey(wall.in_season(season)) catch _ {
-    panic("a file is rejected unless its table covers every season")
-  }
-
+  survey = Survey(wall.in_season(season))
   Climate {
     days: season.days,
     indoor_vapor: survey.profile.indoor_vapor,

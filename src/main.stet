@@ -36,16 +36,7 @@ fn survey_file(contents: [u8]) -> Survey {
   }
 
   text = contents.utf8() else fail InvalidWall { line: none, message: "the file isn't UTF-8 text" }
-  wall = wall_file.parse(text)
-  Survey(wall) catch beyond {
-    air = match beyond.side {
-      :indoor => wall.indoor
-      :outdoor => wall.outdoor
-    }
-
-    message = wall_file.explain_beyond_table(wall.saturation, beyond.side.name, air.temperature)
-    fail InvalidWall { line: none, message }
-  }
+  Survey(wall_file.parse(text))
 }
 
 fn follow_year(wall: Wall) -> Year {

@@ -2,12 +2,7 @@
 import ./fraction { Exact, Fraction, exactly, whole }
 import ./ramp { Ramp, is_in_layer }
 import ./saturation
-import ./wall { Air, Wall }
-
-pub type Side = indoor | outdoor
-
-// The saturation table doesn't reach the temperature of the air on this side.
-pub data BeyondTable { side: Side }
+import ./wall { Air, Wall, is_in_table }
 
 // Temperature is in °C, and vapor pressure in Pa.
 pub data LayerProfile { temperature: Ramp, vapor: Ramp }
@@ -34,10 +29,6 @@ pub spec fn is_vapor_pressure(pressure: Exact, air: Air, table: saturation.Table
   }
 }
 
-pub spec fn is_in_table(air: Air, table: saturation.Table) -> Bool {
-  table.covers(exactly(air.temperature))
-}
-
 // The table has a saturation pressure for each place in the layer.
 pub spec fn is_covered(temperature: Ramp, table: saturation.Table) -> Bool {
   every place: Exact {
@@ -45,12 +36,12 @@ pub spec fn is_covered(temperature: Ramp, table: saturation.Table) -> Bool {
   }
 }
 
-// Returns none if the table doesn't reach the air's temperature.
-fn vapor_pressure(air: Air, table: saturation.Table) -> Fraction? {
-  claim (result is not none) == is_in_table(air, table)
-  claim if result is some(pressure) { is_vapor_pressure(pressure.exact(), air, table) }
+fn vapor_pressure(air: Air, table: saturation.Table) -> Fraction {
+  proved require is_in_table(air, table)
+  claim is_vapor_pressure(result.exact(), air, table)
 
-  saturated = try table.pressure_at(Fraction.from_figure(air.temperature))
+  saturated =
+    table.pressure_at(Fraction.from_figure(air.temperature)) else panic("the table covers the air")
   saturated.times(Fraction.from_figure(air.humidity)).over(Fraction(100))
 }
 
@@ -76,44 +67,32 @@ pub fn vapor_resistances(wall: Wall) -> List<Fraction> {
 }
 
 pub fn Profile.new(wall: Wall) -> Profile {
-  claim succeeds
-    == (is_in_table(wall.indoor, wall.saturation) and is_in_table(wall.outdoor, wall.saturation))
-  claim if succeeds {
-    ramp.is_steady_flow(
-      result.temperatures,
-      exactly(wall.indoor.temperature),
-      exactly(wall.outdoor.temperature),
-      thermal_resistances(wall),
-    )
-  }
+  claim ramp.is_steady_flow(
+    result.temperatures,
+    exactly(wall.indoor.temperature),
+    exactly(wall.outdoor.temperature),
+    thermal_resistances(wall),
+  )
 
-  claim if succeeds {
-    is_vapor_pressure(result.indoor_vapor.exact(), wall.indoor, wall.saturation)
-      and is_vapor_pressure(result.outdoor_vapor.exact(), wall.outdoor, wall.saturation)
-      and ramp.is_steady_flow(
-        result.vapors,
-        result.indoor_vapor.exact(),
-        result.outdoor_vapor.exact(),
-        vapor_resistances(wall),
-      )
-  }
+  claim is_vapor_pressure(result.indoor_vapor.exact(), wall.indoor, wall.saturation)
+    and is_vapor_pressure(result.outdoor_vapor.exact(), wall.outdoor, wall.saturation)
+    and ramp.is_steady_flow(
+      result.vapors,
+      result.indoor_vapor.exact(),
+      result.outdoor_vapor.exact(),
+      vapor_resistances(wall),
+    )
 
   // No part of the wall is warmer or colder than the air on both sides.
-  claim if succeeds {
-    every stretch in result.temperatures {
-      stretch.stays_between(exactly(wall.indoor.temperature), exactly(wall.outdoor.temperature))
-    }
+  claim every stretch in result.temperatures {
+    stretch.stays_between(exactly(wall.indoor.temperature), exactly(wall.outdoor.temperature))
   }
 
   // So no place can pass as dry just because the table has nothing to say about it.
-  claim if succeeds {
-    every stretch in result.temperatures { is_covered(stretch, wall.saturation) }
-  }
+  claim every stretch in result.temperatures { is_covered(stretch, wall.saturation) }
 
   indoor_vapor = vapor_pressure(wall.indoor, wall.saturation)
-    else fail BeyondTable { side: :indoor }
   outdoor_vapor = vapor_pressure(wall.outdoor, wall.saturation)
-    else fail BeyondTable { side: :outdoor }
   vapors = ramp.across(indoor_vapor, outdoor_vapor, vapor_resistances(wall))
   temperatures = ramp.across(
     Fraction.from_figure(wall.indoor.temperature),

@@ -25,14 +25,3 @@ test "a wall that was worked out by hand" {
   expect faces(profile.layer(1).vapor) == "1080.0 to 1040.0"
   expect faces(profile.layer(2).vapor) == "1040.0 to 240.0"
 }
-
-test "the table has to reach the air on both sides" {
-  layers = [solid(100, 0.04, 1)]
-  expect Profile(wall_of(air_of(20.1, 50), air_of(0, 80), layers)) fails BeyondTable {
-    side: :indoor,
-  }
-
-  expect Profile(wall_of(air_of(20, 50), air_of(-11, 80), layers)) fails BeyondTable {
-    side: :outdoor,
-  }
-}

@@ -3,12 +3,12 @@ import unicode
 import ./cautions
 import ./charts
 import ./fraction { Fraction, whole }
-import ./profile { is_covered, is_in_table }
+import ./profile { is_covered }
 import ./ramp { is_in_layer }
 import ./saturation { Table }
 import ./span { Span }
 import ./survey { LayerSurvey, Reading, Survey }
-import ./wall { Air }
+import ./wall { Air, is_in_table }
 
 // The verdict comes last, so that it's still on the screen when the command ends.
 pub fn write(survey: Survey) -> Text {

@@ -121,6 +121,14 @@ pub spec fn Table.covers(self, temperature: Exact) -> Bool {
   any segment in @segments { segment.covers(temperature) }
 }
 
+// Whether the table covers this temperature.
+pub fn Table.reaches(self, temperature: Figure) -> Bool {
+  claim result == @covers(exactly(temperature))
+
+  proof covers_its_range(self, exactly(temperature))
+  @lowest_temperature() <= temperature <= @highest_temperature()
+}
+
 // It means nothing for a temperature that the table doesn't cover.
 pub spec fn Table.exact_pressure(self, temperature: Exact) -> Exact {
   (@segments.first_where(segment => segment.covers(temperature)) else @segments[0]).line_at(

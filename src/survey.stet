@@ -3,7 +3,7 @@ import ./condensation { is_saturated, saturation_at }
 import ./depth { exact_depth, is_depth_across, total_thickness }
 import ./fraction { Exact, Fraction, whole }
 import ./humidity { humidity_at, peaks_at }
-import ./profile { LayerProfile, Profile, is_covered, is_in_table }
+import ./profile { LayerProfile, Profile, is_covered }
 import ./ramp { Ramp, is_in_layer }
 import ./saturation { Table }
 import ./span { Span }
@@ -25,7 +25,6 @@ pub type Survey {
     is_depth_across(layer.depth, @wall.layers[..i], @wall.layers[i])
   }
   claim every layer in @layers { layer.has_right_zones(@wall.saturation) }
-  claim is_in_table(@wall.indoor, @wall.saturation) and is_in_table(@wall.outdoor, @wall.saturation)
   claim every layer in @layers { is_covered(layer.profile.temperature, @wall.saturation) }
 
 // Temperature is in °C, and the pressures are in Pa.
@@ -43,15 +42,11 @@ pub spec fn LayerSurvey.is_wet_at(self, place: Exact, table: Table) -> Bool {
 }
 
 pub fn Survey.new(wall: Wall) -> Survey {
-  claim succeeds
-    == (is_in_table(wall.indoor, wall.saturation) and is_in_table(wall.outdoor, wall.saturation))
-  claim if succeeds { result.wall == wall and result.profile == Profile(wall) }
-  claim if succeeds {
-    every i, layer in result.layers {
-      // The first temperature ramp is the inner surface's.
-      layer.profile.temperature == result.profile.temperatures[i + 1]
-        and layer.profile.vapor == result.profile.vapors[i]
-    }
+  claim result.wall == wall and result.profile == Profile(wall)
+  claim every i, layer in result.layers {
+    // The first temperature ramp is the inner surface's.
+    layer.profile.temperature == result.profile.temperatures[i + 1]
+      and layer.profile.vapor == result.profile.vapors[i]
   }
 
   profile = Profile(wall)

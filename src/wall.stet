@@ -1,7 +1,7 @@
 // What the designer says about a wall, and the resistances that follow from it.
 import printf
 import ./fraction { Figure, Fraction, Positive, exactly, whole }
-import ./saturation
+import ./saturation { Table }
 
 pub type NonNegative = Figure where it >= 0
 pub type Percent = Figure where 0 <= it <= 100
@@ -37,18 +37,32 @@ pub type Days = Int where it > 0
 
 pub data Season { name: Text, days: Days, indoor: Air, outdoor: Air }
 
+// Its table covers every air, so nothing that's worked out from a wall has to check that again.
 pub data Wall {
   indoor: Air,
   outdoor: Air,
   surfaces: SurfaceResistances,
   layers: List<Layer>,  // from indoors to outdoors
-  saturation: saturation.Table,
+  saturation: Table,
   seasons: List<Season> = [],
   water_limit: NonNegative? = none,  // g/m²
-} where layers.size > 0
+}
+  where layers.size > 0
+    and are_in_table(indoor, outdoor, saturation)
+    and every season in seasons { are_in_table(season.indoor, season.outdoor, saturation) }
+
+pub spec fn is_in_table(air: Air, table: Table) -> Bool { table.covers(exactly(air.temperature)) }
+
+pub fn are_in_table(indoor: Air, outdoor: Air, table: Table) -> Bool {
+  claim result == (is_in_table(indoor, table) and is_in_table(outdoor, table))
+
+  table.reaches(indoor.temperature) and table.reaches(outdoor.temperature)
+}
 
 // Returns the wall between this season's airs.
 pub fn Wall.in_season(self, season: Season) -> Wall {
+  proved require are_in_table(season.indoor, season.outdoor, @saturation)
+
   Wall {
     indoor: season.indoor,
     outdoor: season.outdoor,

@@ -1,9 +1,11 @@
 // Reads a wall file. README.md describes its layout.
-import ./fields { Field, Fields, mistake }
+import ./fields { Field, Fields, Mistake, mistake }
 import ./fraction { Figure, Positive, figure_scale, plain }
 import ./layer_lines { Materials }
 import ./saturation { Row, Table, TableError, least_pressure_from_freezing }
-import ./wall { Air, Days, Layer, NonNegative, Percent, Season, SurfaceResistances, Wall }
+import ./wall {
+  Air, Days, Layer, NonNegative, Percent, Season, SurfaceResistances, Wall, are_in_table,
+}
 
 // There's no line for a mistake in the file as a whole.
 pub data InvalidWall { line: Int?, message: Text }
@@ -86,6 +88,7 @@ fn Draft.finish(self) -> Wall {
 
   saturation = Table(@rows) catch e { fail mistake(explain_table(e)) }
   check_seasons(@seasons, saturation)
+  check_airs(indoor.air, outdoor.air, saturation)
   Wall {
     indoor: indoor.air,
     outdoor: outdoor.air,
@@ -102,17 +105,26 @@ fn Draft.finish(self) -> Wall {
 
 // A file needn't have seasons, but any that it has must make up a year.
 fn check_seasons(seasons: [Season], table: Table) {
+  claim if succeeds {
+    every season in seasons { are_in_table(season.indoor, season.outdoor, table) }
+  }
+
   if seasons.is_empty() { return }
 
   days = seasons.sum(season => season.days)
   if days is not 365 | 366 { fail mistake("{rule_for_days}, but they total {days}") }
   for season in seasons {
-    for (side, air) in [("indoor", season.indoor), ("outdoor", season.outdoor)] {
-      if not (table.lowest_temperature() <= air.temperature <= table.highest_temperature()) {
-        fail mistake("{explain_beyond_table(table, side, air.temperature)} in {season.name}")
-      }
+    check_airs(season.indoor, season.outdoor, table) catch e {
+      fail mistake("{e.message} in {season.name}")
     }
   }
+}
+
+fn check_airs(indoor: Air, outdoor: Air, table: Table) {
+  claim succeeds == are_in_table(indoor, outdoor, table)
+
+  if not table.reaches(indoor.temperature) { fail beyond_table(table, "indoor", indoor) }
+  if not table.reaches(outdoor.temperature) { fail beyond_table(table, "outdoor", outdoor) }
 }
 
 fn parse_air_line(words: [Str]) -> AirLine {
@@ -181,8 +193,10 @@ fn explain_table(error: TableError) -> Text {
   }
 }
 
-pub fn explain_beyond_table(table: Table, side: Str, temperature: Figure) -> Text {
+fn beyond_table(table: Table, side: Str, air: Air) -> Mistake {
   (lowest, highest) = (table.lowest_temperature(), table.highest_temperature())
-  "the saturation table runs from {plain(lowest)} °C to {plain(highest)} °C, "
-    + "but it has to cover the {side} air at {plain(temperature)} °C"
+  mistake(
+    "the saturation table runs from {plain(lowest)} °C to {plain(highest)} °C, "
+      + "but it has to cover the {side} air at {plain(air.temperature)} °C"
+  )
 }

@@ -84,6 +84,12 @@ test "mistakes in the table" {
   expect complaint(sample.replace("saturation 20", "#")).starts_with("the table needs at least two")
 }
 
+test "the table has to reach the air on both sides" {
+  table_range = "the saturation table runs from -5 °C to 20 °C, but it has to cover the"
+  expect complaint(sample.replace("=20 ", "=20.1 ")) == "{table_range} indoor air at 20.1 °C"
+  expect complaint(sample.replace("=-5 ", "=-11 ")) == "{table_range} outdoor air at -11 °C"
+}
+
 test "a row is read exactly when it's below freezing or has at least 100 Pa" (
   degrees: Figure,
   pascals: Positive,
