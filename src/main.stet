@@ -30,13 +30,13 @@ table Outcome | exit_code: u8 {
   output_lost | 3
 }
 
-fn survey_file(contents: [u8]) -> Survey {
+fn read_wall(contents: [u8]) -> Wall {
   claim if succeeds {
-    any wall_file.parse(_) returned wall { result.wall == wall }
+    any wall_file.parse(_) returned wall { result == wall }
   }
 
   text = contents.utf8() else fail InvalidWall { line: none, message: "the file isn't UTF-8 text" }
-  Survey(wall_file.parse(text))
+  wall_file.parse(text)
 }
 
 fn follow_year(wall: Wall) -> Year {
@@ -83,13 +83,13 @@ fn print(text: Str, verdict: Outcome) -> u8 {
 
 fn main() -> u8 {
   // A file that's rejected gets no report, and never the exit code of a verdict.
-  claim if survey_file failed _ or follow_year failed _ {
+  claim if read_wall failed _ or follow_year failed _ {
     result == 2 and io.write_stdout never called
   }
 
   // The exit code gives the verdict, but only once the report has been written.
-  claim every survey_file(_) returned survey {
-    verdict = if survey.has_wet_place() { 1 } else { 0 }
+  claim every read_wall(_) returned wall {
+    verdict = if Survey(wall).has_wet_place() { 1 } else { 0 }
     if follow_year never called {
       result == if io.write_stdout returned _ { verdict } else { 3 }
     }
@@ -102,24 +102,21 @@ fn main() -> u8 {
 
   // The year is followed exactly when it's asked for.
   claim every cli.read<Options>(_) returned options {
-    if survey_file returned _ { options.year == follow_year called }
+    if read_wall returned _ { options.year == follow_year called }
   }
 
-  // No file passes as dry, or as wet, without being surveyed. Only --help exits with 0 otherwise.
-  claim if cli.report never called and result <= 1 { survey_file returned _ }
+  // No file passes as dry, or as wet, unless its wall was read. Only --help exits with 0 otherwise.
+  claim if cli.report never called and result <= 1 { read_wall returned _ }
 
-  // The report that's printed is that survey's, or that of its wall's year.
+  // The report that's printed is that of the wall's survey, or of its year.
   claim before io.write_stdout(printed) {
-    any survey_file(_) returned survey {
+    any read_wall(_) returned wall {
       if follow_year never called {
-        any report.write(given) returned text { given == survey and printed == text.bytes }
+        any report.write(given) returned text { given == Survey(wall) and printed == text.bytes }
       } else {
         any follow_year(followed) returned year {
-          any year_report.write(wall, given) returned text {
-            followed == survey.wall
-              and wall == survey.wall
-              and given == year
-              and printed == text.bytes
+          any year_report.write(reported, given) returned text {
+            followed == wall and reported == wall and given == year and printed == text.bytes
           }
         }
       }
@@ -132,14 +129,15 @@ fn main() -> u8 {
   }
 
   // Both reports start from this, so that they reject the same mistakes.
-  survey = survey_file(contents) catch e { return reject(e) }
+  wall = read_wall(contents) catch e { return reject(e) }
   if options.year {
-    year = follow_year(survey.wall) catch e { return reject(e) }
+    year = follow_year(wall) catch e { return reject(e) }
     print(
-      year_report.write(survey.wall, year),
+      year_report.write(wall, year),
       if year.verdict.passes() { :wall_passes } else { :wall_fails },
     )
   } else {
+    survey = Survey(wall)
     print(report.write(survey), if survey.has_condensation() { :wall_fails } else { :wall_passes })
   }
 }

@@ -130,14 +130,13 @@ fn damaged(file: [u8], position: u16, new_byte: u8?) -> List<u8> {
 }
 
 test "a damaged file doesn't crash or hang either report" (position: u16, new_byte: u8?) {
-  for (file, is_year) in [(cavity, false), (twelve_months, true)] {
+  for file in [cavity, twelve_months] {
     input = damaged(file, position, new_byte)
     _ = tasks.isolated(limits: tasks.Limits { cpu: :total(1s), memory: 1 << 28 }, () => {
-      survey = survey_file(input) catch _ { return 0 }
-      if not is_year { return report.write(survey).size }
-
-      year = follow_year(survey.wall) catch _ { return 0 }
-      year_report.write(survey.wall, year).size
+      wall = read_wall(input) catch _ { return 0 }
+      usual = report.write(Survey(wall))
+      year = follow_year(wall) catch _ { return usual.size }
+      usual.size + year_report.write(wall, year).size
     })
   }
 }
