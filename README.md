@@ -1,41 +1,55 @@
 # Wall Condensation Profiler
 
-Calculates temperature and vapor pressure through a layered wall by the steady-state Glaser method,
-and shows where water condenses, even inside a layer whose faces are dry. It rejects an air gap
-that's treated as solid material. With `--year` it follows that water through the seasons, and says
-whether it dries. Rain and air leaks are left out, and materials soak up nothing.
+This command tells a building designer whether water will condense in a layered wall. You describe
+the wall and the air on each side of it in a text file. It calculates temperature and vapor pressure
+through the wall by the steady-state Glaser method, and shows where water condenses, even inside a
+layer whose faces are dry. It rejects an air gap that's treated as solid material. It can also follow
+the water through a year, and say whether it dries. It leaves out rain and air leaks, and its
+materials soak up nothing.
+
+## An example
+
+This is the file examples/block.wall:
+
+    # A plastered block wall. Water condenses inside the block, though both its faces are dry.
+    indoor   temperature=20   humidity=70%  surface-resistance=0.13
+    outdoor  temperature=-10  humidity=80%  surface-resistance=0.04
+
+    # The layers, from indoors to outdoors.
+    solid  Plaster           thickness=15mm   conductivity=0.5   mu=10
+    solid  Aerated concrete  thickness=300mm  conductivity=0.12  mu=8
+
+    # Saturation pressure in Pa at each temperature in °C (over ice, below freezing).
+    saturation  -10   259
+    saturation   -5   401
+    saturation    0   611
+    saturation    5   872
+    saturation   10  1227
+    saturation   15  1704
+    saturation   20  2337
+
+Build the program, and run it on that file:
 
     stet build -o tmp/wall-profiler
     tmp/wall-profiler examples/block.wall
-    tmp/wall-profiler --year examples/year.wall
 
-The usual report lists each layer's resistances, gives both profiles as a table and as charts, and ends
-with the verdict:
+The usual report lists each layer's resistances, and gives both profiles as a table and as charts. You
+can read all of this one in examples/block.report. It ends with the verdict:
 
     CONDENSATION: vapor pressure reaches saturation at these depths from the inner surface.
       2. Aerated concrete: from 138.77 to 280.23 mm, inside the layer
 
-It exits with 0 if the wall is dry, 1 if water condenses, 2 if the file is rejected or can't be read,
-and 3 if the report couldn't be written. Give `-` as the file to read standard input.
+The program exits with 0 if the wall is dry, 1 if water condenses, 2 if the file is rejected or can't
+be read, and 3 if the report couldn't be written. Give `-` as the file to read standard input.
 
 ## The wall file
 
-    # A comment runs from # to the end of the line.
-    indoor   temperature=20  humidity=50%  surface-resistance=0.13
-    outdoor  temperature=0   humidity=80%  surface-resistance=0.04
+A file has an `indoor` line, an `outdoor` line, the layers from indoors to outdoors, and a saturation
+table. A comment runs from `#` to the end of the line. Each layer is a `solid` or an air `gap`, and has
+a name and then its values. examples/cavity.wall has both kinds:
 
-    # The layers, from indoors to outdoors, each with a name.
     solid  Vapor barrier  thickness=0.2mm    conductivity=0.33  sd=50m
-    solid  Mineral wool   thickness=140mm    conductivity=0.04  mu=1
     gap    Cavity         thickness=50mm     resistance=0.18
-    solid  Brick          thickness=102.5mm  conductivity=0.77  mu=10
-
-    # A temperature in °C, and its saturation pressure in Pa.
-    saturation   0   611
-    saturation   5   872
-    saturation  10  1227
-    saturation  15  1704
-    saturation  20  2337
 
 | Value | Meaning |
 |-|-|
@@ -48,15 +62,15 @@ and 3 if the report couldn't be written. Give `-` as the file to read standard i
 | `mu` | how many times more the material resists vapor than still air does |
 | `sd` | in place of `mu`, the thickness of air that would resist vapor as much, written with `m` |
 
-A solid needs `mu` or `sd`. A gap with neither has a `mu` of 1, but is rejected if its name has a
-length in m, which could be meant as its `sd`. In a name, a length is a number, then perhaps a space
-or a hyphen, then `mm` or `m` in any capitals, with no letter, digit, `²`, `/` or `&` straight after
-it. So "Cavity 0.18 m²K/W" and "Level 2 M&E void" have none.
+A solid needs `mu` or `sd`. A gap with neither has a `mu` of 1.
 
-The table has to cover the indoor and the outdoor temperature. Saturation pressure follows a straight
-line between its rows, which can hide slight condensation. So give one at least every 5 °C, and
-every 1 °C if any place in the wall is over 95% humid. Pressures are in Pa, and a row at 0 °C or
-warmer is rejected if it has less than 100.
+Each `saturation` line is a row of the table, with a temperature in °C and its saturation pressure in
+Pa. The table needs at least two rows, in any order, and has to cover the indoor and the outdoor
+temperature. It's rejected if it gives a temperature twice, if its pressure falls as the temperature
+rises, or if a row at 0 °C or warmer has less than 100 Pa.
+
+Saturation pressure follows a straight line between the rows, which can hide slight condensation. So
+give a row at least every 5 °C, and every 1 °C if any place in the wall is over 95% humid.
 
 ## Materials
 
@@ -84,17 +98,37 @@ is checked all the same. Names are compared exactly, capitals too, and each is d
 A solid or a gap may name one material that's defined above it. It takes each value that its own line
 doesn't give, and the material's name if it has none. Its own `mu` or `sd` replaces whichever the
 material has, for that layer alone. An `sd` is taken as it stands, whatever the layer's thickness.
-The layer then has to meet the usual rules, so a gap can't use a material that has a conductivity.
-Nor can a solid use one that's named like an air gap, whatever its own name is.
+The layer then has to meet the usual rules, so a gap can't use a material that has a conductivity, and
+a solid can't use one that has a resistance.
 
-A layer is rejected if its own name has a length in mm and it takes its thickness from its material,
-or a length in m and it takes its `mu` or `sd`, even if the two agree. Give `thickness` or `sd` on its
-line, or take the length out of its name.
+## Names
+
+A layer's name is free text, but the layer is rejected if its name suggests one of these mistakes.
+
+- **A solid is named like an air gap.** Its name, or its material's, has the words "air gap" in a row,
+  in any capitals and whatever marks part them, as even "Wool in the air gap" does. Or either name is
+  made only of the few words for a gap, its sort and its size that src/air_gaps.stet lists, with
+  perhaps one neighbor, as "Closed air space 5 cm" and "Cavity behind brick" are. Whatever its name, a
+  solid is also rejected if it has still air's values, which are a conductivity from 0.022 to 0.028
+  and a `mu` of at most 1.
+- **A value that lacks its `=` has become part of the name,** so that a key is followed by a number,
+  as in "gap Cavity sd 5m". NOTES.md says which keys are looked for.
+- **A length in the name could be meant as a value.** A gap with neither `mu` nor `sd` can't have a
+  length in m in its name. A layer's own name can't have a length in mm if it takes its thickness
+  from its material, or one in m if it takes its `mu` or `sd`, even if the two agree. Give `thickness`
+  or `sd` on the layer's line, or take the length out of its name.
+
+A length is a number, then perhaps a space or a hyphen, then `mm` or `m` in any capitals, with no
+letter, digit, `²`, `/` or `&` straight after it. So "Cavity 0.18 m²K/W" and "Level 2 M&E void" have
+none.
 
 ## A year
 
-`--year` prints a year report instead. It needs seasons, in order, and one limit. examples/year.wall
-is a timber frame with these:
+With `--year`, the program prints a year report in place of the usual one:
+
+    tmp/wall-profiler --year examples/year.wall
+
+The file then needs seasons, in order, and one limit. That example is a timber frame with these:
 
     season January   days=31 indoor=20 indoor-humidity=44% outdoor=-1 outdoor-humidity=85%
     season February  days=28 indoor=20 indoor-humidity=45% outdoor=0  outdoor-humidity=84%
@@ -112,8 +146,9 @@ is a timber frame with these:
 
 A season has a name and all five values. Its temperatures are in °C, and the table has to cover them.
 Days are whole, above 0, and total 365 or 366. The limit is per m², and may be 0. The `indoor` and
-`outdoor` lines still give the surface resistances. The usual report needs neither new line, but both
-reports reject the same mistakes.
+`outdoor` lines still give the surface resistances, and the table still has to cover their
+temperatures. The usual report needs no seasons or limit, but both reports reject the same mistakes,
+including any in those lines.
 
 The wall starts dry and goes through the seasons twice. The report is of the second year:
 
@@ -170,13 +205,9 @@ its outflow, and the line is redrawn the moment a depth dries.
 - **Surfaces resist heat, but not vapor,** as in ISO 13788.
 - **Any surface resistance from 0 up is believed.** The wall in examples/block.wall comes out dry if
   its outdoor 0.04 is typed as 0.4, or as 25.
-- **A gap that's entered as a solid can be missed.** It's rejected if its name, or its material's,
-  has the words "air gap" in a row, in any capitals and whatever marks part them. That includes "Wool
-  in the air gap". It's rejected if either name is made only of the few words for a gap, its sort and
-  its size that src/air_gaps.stet lists, with perhaps one neighbor, as "Closed air space 5 cm" and
-  "Cavity behind brick" are. It's also rejected if it has still air's values: a conductivity from
-  0.022 to 0.028, and a mu of at most 1. Any other passes with no warning. With a conductivity of
-  0.03, so do "Stud cavity", "Narrow air gaps", "Narrow airgap" and "Cavity between block and brick".
+- **A gap that's entered as a solid can be missed.** Any that the rule under Names doesn't catch
+  passes with no warning. With a conductivity of 0.03, "Stud cavity", "Narrow air gaps", "Narrow
+  airgap" and "Cavity between block and brick" all do.
 - **A real solid can be taken for a gap.** Wool that's named "Service cavity" is rejected. As the
   message says, if the space is filled, keep it a solid and name it, or its material, for what it's
   made of. Nothing checks which you choose. Making it a gap can hide condensation, and so can renaming
@@ -190,87 +221,58 @@ its outflow, and the line is redrawn the moment a depth dries.
 - **A gap whose `material=` is mistyped can get air's vapor resistance.** With no `=`, "gap foil",
   "gap Cavity materal foil" and "gap Cavity material fiol" all pass as names. So does "gap Cavity
   material foil", unless foil is defined above it.
-- **A material fills in whatever a layer's line doesn't give.** A name is only checked for a key that's
-  followed by a number, as in "solid Sheathing thickness 15 material=gypsum", and for a length. So
-  "Sheathing 1.5cm", "Sheathing 15mm/sheet" and "Sheathing mu-value 50" pass, and the layer gets the
-  material's values. A length isn't compared with a value that the line does give, and one in a
-  material's name isn't checked against the material's values.
+- **A material fills in whatever a layer's line doesn't give.** A value in the layer's name is only
+  noticed in the forms that are given under Names. So "Sheathing 1.5cm", "Sheathing 15mm/sheet" and
+  "Sheathing mu-value 50" pass, and the layer gets the material's values. A length isn't compared with
+  a value that the line does give, and one in a material's name isn't checked against the material's
+  values.
 - **Whatever reads as a length counts as one.** With `material=gypsum`, "Over 50mm battens" needs a
   `thickness`, and "3M board" and "Board 5 m³" need an `sd` or a `mu`.
 
-## What's proved and what's tested
+## What's proved
 
-The calculation uses exact fractions, so a profile that only touches saturation counts as wet.
+The calculation uses exact fractions, so a profile that only touches saturation counts as wet. The
+proofs start from the values that were read from the file, and end at exact numbers, before they're
+rounded and printed. `stet prove` checks them.
 
-The proofs start from the values that were read from the file, and end at exact numbers, before
-they're rounded and printed. So it's only tested that your file is read as you wrote it, that a good
-file is accepted and a bad one rejected, and that no run crashes.
+- **Layers.** Filling in a layer's values keeps its own, and adds exactly those of its material that
+  it lacks, with `mu` and `sd` as one value. No line changes a material or a layer above it. The check
+  of a layer's values refuses a gap with a conductivity. A solid's thermal resistance is its thickness
+  over its conductivity, and a gap's is the one stated.
+- **The table.** Rows that are each valid make a table exactly when there are two or more, no
+  temperature comes twice and pressure never falls. It joins just those rows with straight lines. It's
+  found to cover an air exactly when that air's temperature is within their range. If it covers both
+  airs, it covers every place in the wall.
+- **The profiles.** Temperature and vapor pressure run from the indoor air's to the outdoor air's with
+  no jumps, and each part of the wall takes a share in proportion to its resistance.
+- **Condensation.** Any place in a layer is within the depths of one of that layer's zones exactly
+  when its vapor pressure reaches the table's saturation pressure. Each layer's most humid place is
+  found. In the table of profiles, a place is marked WET exactly when it's in a zone, and each layer
+  that has a zone gets such a mark.
+- **The usual verdict.** The report ends with a verdict that begins with CONDENSATION if any place is
+  wet, and otherwise with NO CONDENSATION. The exit code is 1 or 0 to match, or 3 if writing failed. A
+  file whose contents are rejected gets 2 and no report.
+- **The year.** No depth ends a season with less than no water, and the step that pulls a string tight
+  below a set of points is right. Unless a surface was found to be wet, the verdict is the first that
+  fits the seasons' totals and the limit. The report ends with that verdict's line, and once it's
+  written the exit code is 0 exactly for DRIES OUT and NO CONDENSATION.
 
-Proved of materials:
-- A layer keeps each value of its own, and takes from its material exactly those that it lacks. `mu`
-  and `sd` count as one value. Finding the right material, and making the layer from those values, is
-  only tested.
-- Reading a line never changes a material or a layer that's above it.
+## What's only tested
 
-Proved of the saturation table:
-- Once each row has passed its own checks, such as the one for 100 Pa, it's accepted exactly when it
-  has at least two rows, no temperature comes twice, and pressure never falls as temperature rises.
-  The rows may be in any order.
-- It's made of your rows, all of them and no others, with a straight line from each to the next.
-- It gives one pressure for each temperature from its coldest row to its warmest, and none beyond.
-- A wall gets its profiles exactly when the table covers both airs' temperatures. The table then
-  covers every place in the wall.
+`stet test --scripts` runs the tests.
 
-Proved of the profiles:
-- Temperature runs from the indoor value to the outdoor one with no jumps, and each surface and layer
-  takes a share in proportion to its thermal resistance. No face is warmer or colder than the air on
-  both sides.
-- Vapor pressure runs in the same way by each layer's vapor resistance, between the two airs'
-  humidity times saturation pressure.
-- A solid's thermal resistance is its thickness over its conductivity, and a gap's is the one stated.
-- The check of a layer's values refuses a gap that has a conductivity. That each `gap` line's values
-  reach that check is only tested.
-
-Proved of condensation, for every place and not just for samples:
-- A place in a layer is in a wet zone exactly when its vapor pressure reaches the table's saturation
-  pressure for its temperature.
-- The zones' depths are right: a place in a layer is wet exactly when its depth from the inner surface
-  is within one of that layer's zones.
-- A layer's most humid place is always found, whether it's inside the layer or at a face.
-- In the table of profiles, a row is marked WET exactly when its place is in a zone. Each layer that
-  has a zone gets a WET row, however thin the zone is.
-- The usual report ends with the verdict, which begins with CONDENSATION if any place is wet, and
-  otherwise with NO CONDENSATION. The exit code is 1 or 0 to match, or 3 if writing failed.
-- A file never gets 0 or 1 unless its wall was calculated. One whose contents are rejected gets 2 and
-  no report.
-
-Proved of the year:
-- No depth ends a season with less than no water. Working out its grams is only tested.
-- One step in drawing the vapor line: pulling a string tight below a set of points. That those are
-  the right points for your wall is only tested. So it isn't proved that the line is never above
-  saturation, or that it's at saturation wherever there's water.
-- Unless a surface was found to be wet, the verdict is the first that fits the seasons' totals and the
-  file's limit. So a wall never passes if every total is above zero, or if any is above the limit.
-  The totals themselves are only tested.
-- With `--year`, the printed report ends with that verdict's line, and the exit code is 0 exactly for
-  DRIES OUT and NO CONDENSATION, once the report is written. The line's words are only tested.
-
-Only tested:
-- The year's amounts, which seasons are marked as condensing, and finding a wet surface. They're
-  compared exactly, on generated walls, with a separate model that redraws the line as each depth
-  dries. The model checks at each step that no water is made or lost, and that its line is never above
-  saturation and is at it wherever there's water.
-- That starting the list at another season, or splitting a season, doesn't change the verdict.
-- That a wall with materials is the same as with their values written out. It's compared for every
-  mix of values on a material and a layer, and on generated walls whose layers share materials.
-- Reading the file into values and rows, and the wording of each rejection.
-- Recognizing a gap that's entered as a solid, by its name, its material's name or its values.
-- Recognizing a value or a length in a layer's name, or a row that's in the wrong unit, and the
-  cautions.
-- Rounding and printing the numbers, the totals of the resistances, and the rest of the report.
-  That includes listing each zone, in order, with the faces that it reaches. Both tables and the zones
-  are compared with a separate, plain model on generated walls, whose saturation rows and values all
-  vary.
-- The charts. examples/block.report is one whole report, which the tests compare with.
+- **Reading the file.** Tests check that it's read as you wrote it, that a good file is accepted and a
+  bad one rejected with the right words, and that no run crashes. That includes the rules about names,
+  still air's values and units, and that each gap's values reach their check.
+- **Materials.** Finding a layer's material and making the layer are compared with writing the values
+  out, for every mix of values and on generated walls.
+- **The year's numbers.** The amounts in grams, the seasons that condense and finding a wet surface
+  are compared exactly with a separate model on generated walls. It isn't proved that the string is
+  pulled below the right points. So only that model checks that the line is never above saturation,
+  that it's at saturation wherever there's water, and that no water is made or lost. Other tests check
+  that starting at another season, or splitting one, keeps the verdict.
+- **The printed reports.** Rounding, the totals and the list of zones are compared with another plain
+  model on generated walls. The charts, the cautions and the words of the year's verdict are checked
+  on examples.
 
 NOTES.md has the rules that must always hold, and the smaller ones that aren't given here.

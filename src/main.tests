@@ -7,6 +7,7 @@ const block_report: [u8] = embed "../examples/block.report"
 const cavity: [u8] = embed "../examples/cavity.wall"
 const studs: [u8] = embed "../examples/materials.wall"
 const twelve_months: [u8] = embed "../examples/year.wall"
+const readme: [u8] = embed "../README.md"
 const cautions_report: [u8] = embed "golden/cautions.report"
 const cold_store_report: [u8] = embed "golden/cold_store.report"
 const materials_report: [u8] = embed "golden/materials.report"
@@ -168,6 +169,12 @@ test "the whole report, with its charts, is the one in examples/" with scenarios
   with_tool(() => {
     expect run_command("block").stdout == block_report.utf8_lossy()
   })
+}
+
+test "the README's first example is the file in examples/, with its own verdict" {
+  shown = readme.utf8_lossy().replace("\n    ", "\n")
+  expect shown.contains(block.utf8_lossy())
+  expect shown.contains(block_report.utf8_lossy().lines().last_items(2).join("\n"))
 }
 
 test "it may be warmer outdoors, with the table's warmest row first" with scenarios {
